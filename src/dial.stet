@@ -1,0 +1,96 @@
+// The arithmetic of a twelve-hour dial: where its hands are, which pulse moves them, and how to get
+// them back to the right time.
+
+pub const minutes_per_turn = 720
+
+// Where a minute hand and an hour hand stand, in minutes past twelve.
+pub type Position = Int where 0 <= it < minutes_per_turn
+
+// How many steps forward would put the hands right. Hands that are a minute fast lag by 719.
+pub type Lag = Int where 0 <= it < minutes_per_turn
+
+pub type Polarity = positive | negative
+
+// The master divides each minute into equal beats, and steps a line at most once in each. With only
+// one beat to the minute, a late line could never gain.
+pub type BeatsPerMinute = Int where 2 <= it <= 60
+
+// Beats are numbered from 0, at the start of the current minute.
+pub data Beat { number: Size, per_minute: BeatsPerMinute } where number < per_minute
+
+// The number is the beat in which the hands will first be right.
+pub type Plan = hurry(Size) | wait(Size)
+
+// Returns what a correct dial shows at this time.
+pub fn position_at(time: Moment) -> Position {
+  time.micros().floor_div(60_000_000).floor_mod(minutes_per_turn)
+}
+
+pub fn next(position: Position) -> Position { (position + 1) % minutes_per_turn }
+
+// Returns the polarity of the pulse that brings the hands to this position. A turn has an even
+// number of minutes, so the polarity follows from the position and needn't be saved.
+pub fn polarity(position: Position) -> Polarity {
+  if position % 2 == 0 { :positive } else { :negative }
+}
+
+// Each step has the opposite polarity to the one before, even across twelve o'clock.
+claim every position: Position { polarity(next(position)) != polarity(position) }
+
+pub fn lag(hands: Position, right: Position) -> Lag {
+  claim (hands + result) % minutes_per_turn == right
+
+  (right - hands).floor_mod(minutes_per_turn)
+}
+
+// Whether hands that step in every beat from now on are right after their step in this beat.
+spec fn hurrying_is_right(lag: Int, now: Beat, beat: Int) -> Bool {
+  beat - now.number + 1 >= lag + beat / now.per_minute
+}
+
+// Whether the time has come around to hands that stand still, by the start of this beat.
+spec fn waiting_is_right(lag: Int, now: Beat, beat: Int) -> Bool {
+  lag + beat / now.per_minute >= minutes_per_turn
+}
+
+// Chooses how to put late hands right. If both ways end in the same beat, waiting wins, since it's
+// right from the start of that beat.
+pub fn plan(lag: Lag, now: Beat) -> Plan {
+  require lag > 0
+
+  // The plan works when it says that it will.
+  claim match result {
+    :hurry(last) => last >= now.number
+      and hurrying_is_right(lag, now, last)
+      and not waiting_is_right(lag, now, last)
+    :wait(last) => last >= now.number and waiting_is_right(lag, now, last)
+  }
+
+  // Neither way would have worked any sooner.
+  claim every beat in now.number..result.last_beat() {
+    not hurrying_is_right(lag, now, beat) and not waiting_is_right(lag, now, beat)
+  }
+
+  // A clock that's a minute slow is never left standing, and one that's a minute fast is never
+  // driven all the way around.
+  claim if lag == 1 { result == :hurry(now.number) }
+  claim if lag == minutes_per_turn - 1 { result == :wait(now.per_minute) }
+
+  // If time stood still, this beat would have the last step. Each new minute on the way adds one.
+  last_step = now.number + lag - 1
+  hurried = last_step + max(last_step - 1, 0) / (now.per_minute - 1)
+  waited = (minutes_per_turn - lag) * now.per_minute
+  if hurried < waited { :hurry(hurried) } else { :wait(waited) }
+}
+
+pub fn Plan.last_beat(self) -> Size {
+  match self {
+    :hurry(beat) | :wait(beat) => beat
+  }
+}
+
+// Writes a position as a dial shows it, from 12:00 to 11:59.
+pub fn text(position: Position) -> Text {
+  hour = if position < 60 { 12 } else { position / 60 }
+  "{hour}:{(position % 60).zero_pad(2)}"
+}
