@@ -2,6 +2,7 @@
 // them back to the right time.
 
 pub const minutes_per_turn = 720
+pub const max_beats_per_minute = 60  // A movement needs a second between steps.
 
 // Where a minute hand and an hour hand stand, in minutes past twelve.
 pub type Position = Int where 0 <= it < minutes_per_turn
@@ -13,7 +14,7 @@ pub type Polarity = positive | negative
 
 // The master divides each minute into equal beats, and steps a line at most once in each. With only
 // one beat to the minute, a late line could never gain.
-pub type BeatsPerMinute = Int where 2 <= it <= 60
+pub type BeatsPerMinute = Int where 2 <= it <= max_beats_per_minute
 
 // Beats are numbered from 0, at the start of the current minute.
 pub data Beat { number: Size, per_minute: BeatsPerMinute } where number < per_minute

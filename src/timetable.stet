@@ -1,0 +1,60 @@
+// Shares one weak supply among the lines. They're sorted into groups that it can drive at once, and
+// a beat is long enough for a save and then a pulse for each group. So a line can step in every
+// beat whatever the others are doing, and its plan for catching up is exact.
+import ./current { Milliamps }
+import ./dial { Beat, BeatsPerMinute }
+
+pub const pulse_length = 500ms
+
+// A line's place in the list of lines, and the most that it can draw.
+pub data Member { line: Size, limit: Milliamps }
+
+pub type Timetable {
+  pub readonly supply: Milliamps,
+  pub readonly groups: List<List<Member>>,
+  pub readonly beats_per_minute: BeatsPerMinute,
+}
+  claim every group in @groups { group.sum(member => member.limit) <= @supply }
+
+pub type Unworkable = line_too_heavy(Member) | beat_too_long(Duration)
+
+// Takes each line's limit, and the time that a save may need.
+pub fn Timetable.new(limits: [Milliamps], supply: Milliamps, save_time: Duration) -> Timetable {
+  require save_time > 0s
+
+  groups = pack(limits, supply)
+  busy_time = save_time + pulse_length * groups.size
+  beats_per_minute = BeatsPerMinute.of(min(1m / busy_time, dial.max_beats_per_minute))
+    else fail Unworkable.beat_too_long(busy_time)
+
+  Timetable { supply, groups, beats_per_minute }
+}
+
+// Puts each line, heaviest first, in the first group that has room for it.
+fn pack(limits: [Milliamps], supply: Milliamps) -> List<List<Member>> {
+  claim if succeeds {
+    every group in result { group.sum(member => member.limit) <= supply }
+  }
+
+  members = List.filled_by(limits.size, line => Member { line, limit: limits[line] })
+  var groups = List<List<Member>>()
+  for member in members.sorted_by(member => -member.limit) {
+    if member.limit > supply { fail Unworkable.line_too_heavy(member) }
+    room = groups.find_where(group => group.sum(other => other.limit) <= supply - member.limit)
+    if room is some(index) { groups[index].push(member) } else { groups.push([member]) }
+  }
+
+  groups
+}
+
+// Returns the first beat that starts at or after this time, and when it starts.
+pub fn Timetable.next_beat(self, time: Moment) -> (Beat, Moment) {
+  length = 1m / @beats_per_minute
+  minute = time.round_down(1m)
+  number = (time - minute).round_up(length) / length
+  if number < @beats_per_minute {
+    (Beat { number, per_minute: @beats_per_minute }, minute + length * number)
+  } else {
+    (Beat { number: 0, per_minute: @beats_per_minute }, minute + 1m)
+  }
+}
