@@ -53,7 +53,7 @@ pub proof fn reads_back(record: Record, bytes: [u8]) {
   claim decode(bytes, record.hands.size) == record
 }
 
-fn read_sequence(bytes: [u8]) -> Sequence { Int(bytes.load_le32(0)) + (Int(bytes[4]) << 32) }
+pub fn read_sequence(bytes: [u8]) -> Sequence { Int(bytes.load_le32(0)) + (Int(bytes[4]) << 32) }
 
 // A position starts at an even bit, so it always lies within two bytes.
 fn read_position(bytes: [u8], line: Size) -> Int {

@@ -1,0 +1,106 @@
+// Keeps the hands' positions in the EEPROM. Saves go around a ring of slots, to spread the wear.
+// A slot holds a tag byte, a record and a second tag byte, and counts only while its tags match.
+//
+// A save makes the tags differ, writes the record, and makes them match again. So a tag is only
+// written while the record between the tags is whole, and it doesn't matter what a power cut leaves
+// in that byte. Unlike a checksum, this can't pass a torn record by chance.
+import ./dial { Position }
+import ./hardware { Eeprom }
+import ./record { Record, Sequence }
+
+// No slot will take another record, apart from the one that holds the newest.
+pub type WornOut {}
+
+pub type Memory {
+  pub readonly saved: Record,
+  newest_slot: Size,
+  slots: Size,
+  buffer: List<u8>,  // room for one record's bytes
+} where 2 <= slots and newest_slot < slots
+
+pub fn slot_size(lines: Size) -> Size { record.size(lines) + 2 }
+
+// Returns the longest that a save takes, unless it meets a worn byte.
+pub fn save_time(lines: Size) -> Duration { hardware.byte_write_time * slot_size(lines) }
+
+// A save never touches the newest record, so there has to be room for two.
+pub fn smallest_size(lines: Size) -> Size { 2 * slot_size(lines) }
+
+// Finds the newest record. If there's none, the hands are still where they were installed.
+pub fn Memory.load(size: Size, installed: [Position]) -> Memory {
+  require size >= smallest_size(installed.size)
+
+  var bytes = List.filled(slot_size(installed.size), u8(0))
+  slots = size / bytes.size
+  var saved = Record { sequence: 0, hands: installed }, newest_slot = slots - 1
+
+  // Going backward meets newer records first, so that few have to be decoded.
+  for slot in reverse 0..slots {
+    Eeprom.read(slot * bytes.size, edit bytes)
+    body = bytes[1..bytes.size - 1]
+    is_whole = bytes[0] == bytes[bytes.size - 1]
+    if not is_whole or record.read_sequence(body) <= saved.sequence { continue }
+    saved = record.decode(body, installed.size) else continue
+    newest_slot = slot
+  }
+
+  Memory { saved, newest_slot, slots, buffer: List.filled(record.size(installed.size), u8(0)) }
+}
+
+// Saves the positions in the next slot that will take them.
+pub fn Memory.save(edit self, hands: [Position]) {
+  claim if succeeds { @saved.hands == hands } else { @saved == old @saved }
+
+  // The newest record is never written over.
+  claim before Eeprom.write(address, _) {
+    start = old @newest_slot * (old @buffer.size + 2)
+    address < start or address >= start + old @buffer.size + 2
+  }
+
+  next = Record { sequence: Sequence(@saved.sequence + 1), hands }
+  next.encode(edit @buffer)
+  for distance in 1..@slots {
+    slot = (@newest_slot + distance) % @slots
+    if write_slot(slot * (@buffer.size + 2), @buffer) {
+      @saved = next
+      @newest_slot = slot
+      return
+    }
+  }
+
+  fail WornOut {}
+}
+
+// Returns false if it meets a worn byte. The slot then has its old record, or tags that differ.
+fn write_slot(start: Size, body: [u8]) -> Bool {
+  claim before Eeprom.write(address, _) { start <= address < start + body.size + 2 }
+
+  last = start + 1 + body.size
+  var tag = read_byte(start)
+
+  // Tags that already differ may have half a record between them. Writing the first one again
+  // could make them match, if the power failed just then.
+  if tag == read_byte(last) {
+    tag = tag +% 1
+    if not write_byte(start, tag) { return false }
+  }
+
+  for offset, byte in body {
+    if not write_byte(start + 1 + offset, byte) { return false }
+  }
+
+  write_byte(last, tag)
+}
+
+// Returns whether the byte reads back. It spends no wear on one that's already right.
+fn write_byte(address: Size, byte: u8) -> Bool {
+  if read_byte(address) == byte { return true }
+  Eeprom.write(address, byte)
+  read_byte(address) == byte
+}
+
+fn read_byte(address: Size) -> u8 {
+  var byte = [u8(0)]
+  Eeprom.read(address, edit byte)
+  byte[0]
+}
