@@ -1,0 +1,51 @@
+import ./spans { Span }
+
+const noon = Moment.epoch()
+
+fn first_minute() -> Spans { Spans([Span { start: noon, end: noon + 1m }]) }
+
+fn three_clocks(unplugged: Spans = Spans([])) -> Wire {
+  clocks: List<Movement> = [
+    Movement("a", 0, 719, Spans([])),
+    Movement("b", 1, 719, unplugged),
+    Movement("c", 2, 719, Spans([])),
+  ]
+  Wire { name: "up", coil: 10, clocks, shorts: Spans([]), breaks: Spans([]) }
+}
+
+fn Wire.hands(self) -> List<Position> { @clocks.map(clock => clock.hands) }
+
+test "clocks step only when the polarity changes" {
+  var wire = three_clocks()
+  for (polarity, hands) in [
+    (Polarity.negative, 719),
+    (:positive, 0),
+    (:positive, 0),
+    (:negative, 1),
+  ] {
+    expect wire.drive(polarity, 40, noon, noon + 500ms) == 30
+    expect wire.hands() == [hands, hands, hands]
+  }
+}
+
+test "a pulse that's cut short steps some clocks, and its repeat steps the rest" {
+  var wire = three_clocks()
+  _ = wire.drive(:positive, 40, noon, noon + 200ms)
+  expect wire.hands() == [0, 0, 719]
+  _ = wire.drive(:positive, 40, noon + 1h, noon + 1h + 500ms)
+  expect wire.hands() == [0, 0, 0]
+}
+
+test "a short draws the limit, a break draws nothing, and neither moves a clock" {
+  var wire = Wire { ..three_clocks(), shorts: first_minute() }
+  expect wire.drive(:positive, 40, noon, noon + 500ms) == 40
+  wire.breaks = first_minute()
+  expect wire.drive(:positive, 40, noon, noon + 500ms) == 0
+  expect wire.hands() == [719, 719, 719]
+}
+
+test "an unplugged clock draws nothing, and is left behind" {
+  var wire = three_clocks(unplugged: first_minute())
+  expect wire.drive(:positive, 40, noon, noon + 500ms) == 20
+  expect wire.hands() == [0, 719, 0]
+}
