@@ -1,0 +1,73 @@
+const smallest = "run 2027-01-08 18:00 for 1h\nsupply 100mA\nline up 12mA north south\n"
+
+const every_statement = """
+  # A comment, and a blank line.
+
+  run 2027-01-08 18:00 for 2d
+  supply 100mA  # weak
+  memory 64 bytes 500 writes
+  line up 12mA north south
+  line down 20mA hall
+  hands down 5:50
+  outage 2027-01-08 19:00:00.250 for 2h10m
+  short up 2027-01-09 01:00 for 90s
+  open down 2027-01-09 02:00 for 5m
+  unplug up south 2027-01-09 03:00 for 1h
+  """
+
+fn at(text: Str) -> Moment { time.parse(text) else panic("not a time") }
+
+test "every kind of statement" {
+  scenario = parse(every_statement)
+  expect scenario.run == Span { start: at("2027-01-08T18:00:00Z"), end: at("2027-01-10T18:00:00Z") }
+  expect scenario.supply == 100
+  expect scenario.memory == MemoryRating { size: 64, endurance: 500 }
+  expect scenario.outages.current_or_next(scenario.run.start)
+    == Span { start: at("2027-01-08T19:00:00.250Z"), end: at("2027-01-08T21:10:00.250Z") }
+
+  [up, down] = scenario.wires else panic("expected two lines")
+  expect up.clocks.map(clock => "{clock.name} {clock.hands}") == ["north 360", "south 360"]
+  expect down.coil == 20 and down.clocks[0].hands == 350
+  expect up.shorts.current_or_next(scenario.run.start)?.end == at("2027-01-09T01:01:30Z")
+  expect down.breaks.current_or_next(scenario.run.start)?.end == at("2027-01-09T02:05:00Z")
+}
+
+test "a file from Windows, with the usual memory" {
+  scenario = parse("\u{feff}" + smallest.replace("\n", "\r\n"))
+  expect scenario.memory == MemoryRating { size: 1024, endurance: 100_000 }
+}
+
+fn complaint(statement: Str) -> Text {
+  _ = parse(smallest + statement) catch e { return "{e.line_number else 0}: {e.message}" }
+  "accepted"
+}
+
+test complaint {
+  "supply 5mA"                             => "4: `supply` is given twice"
+  "supply 0mA"                             => "4: expected a current from 1mA to 1000000mA, but found 0mA"
+  "line down 12 hall"                      => "4: expected a current from 1mA to 1000000mA, but found 12"
+  "line down 12mA"                         => "4: expected `line NAME CURRENT DIAL...`"
+  "line up 12mA hall"                      => "4: there's already a line named up"
+  "line down 12mA a a"                     => "4: down has two dials named a"
+  "line down 12mA a\u{1b}"                 => "4: a name can't have a control character"
+  "hands down 5:50"                        => "4: no line named down comes before this"
+  "hands up 5:60"                          => "4: expected a dial's time such as 5:50, but found 5:60"
+  "hands up 12:00\nhands up 1:00"          => "5: `hands up` is given twice"
+  "memory 65537 bytes 1 writes"            => "4: expected 1 to 65536 bytes, but found 65537"
+  "memory 64 bytes 0 writes"               => "4: expected at least 1 write, but found 0"
+  "run 9999-12-31 00:00 for 1d"            => "4: the run goes past the year 9999"
+  "outage 2027-02-30 06:00 for 1h"         => "4: expected a date such as 2027-01-08, but found 2027-02-30"
+  "outage 2027-01-08 24:00 for 1h"         => "4: expected a time such as 06:00 or 06:00:00.250, but found 24:00"
+  "outage 2027-01-08 06:00 for 0s"         => "4: expected a length above zero, such as 90s, 2h10m or 7d, but found 0s"
+  "unplug up east 2027-01-08 06:00 for 1h" => "4: up has no dial named east"
+  "snow"                                   => "4: expected one of run, supply, memory, line, hands, outage, short, open, unplug, but found snow"
+}
+
+test "a scenario needs a run, a supply and a line" {
+  lines = smallest.lines()
+  left_out = each(0..3)
+  expect parse(lines.filter(line => line != lines[left_out]).join("\n")) fails Invalid {
+    line_number: none,
+    ..,
+  }
+}
