@@ -1,0 +1,121 @@
+// The simulated station. It provides the master's devices, keeps the time and cuts the power.
+import ./chip { Chip }
+import ./current { Milliamps }
+import ./hardware { Eeprom, PowerOff, Pulse, Timer, Wires }
+import ./logbook { Logbook }
+import ./scenario { Scenario }
+import ./spans { Span, Spans }
+import ./wire { Wire }
+
+pub type Station {
+  pub readonly wires: List<Wire>,
+  pub readonly chip: Chip,
+  pub readonly supply: Milliamps,
+  pub readonly peak_current: Milliamps = 0,
+  pub readonly end: Moment,
+  time: Moment,
+  outages: Spans,
+  next_outage: Span?,  // the one that has cut the power, if it's off
+  readings: List<Milliamps>,
+  is_over: Bool = false,
+}
+
+pub fn Station.new(scenario: Scenario) -> Station {
+  Station {
+    wires: scenario.wires,
+    chip: Chip(scenario.memory.size, scenario.memory.endurance),
+    supply: scenario.supply,
+    end: scenario.run.end,
+    time: scenario.run.start,
+    outages: scenario.outages,
+    next_outage: none,
+    readings: List.filled(scenario.wires.size, Milliamps(0)),
+  }
+}
+
+// Skips to the end of any outage. Returns false if the run ends first.
+pub fn Station.wait_for_power(edit self) -> Bool {
+  if @outages.current_or_next(@time) is some(outage) and outage.start <= @time {
+    @time = outage.end
+  }
+
+  if @is_over or @time > @end { return false }
+
+  @next_outage = @outages.current_or_next(@time)
+  Logbook.note(@time, :power_on)
+  true
+}
+
+// Returns when the power fails, if that's no later than this time.
+fn Station.cut_by(self, time: Moment) -> Moment? {
+  outage = try @next_outage
+  if outage.start <= time { outage.start } else { none }
+}
+
+fn Station.cut_power(edit self, time: Moment) -> never {
+  @time = time
+  Logbook.note(time, :power_failed)
+  fail PowerOff {}
+}
+
+pub Station is Timer {
+  fn now(self) -> Moment { @time }
+
+  // The run ends only while the master is asleep, so that a beat that has begun is finished.
+  fn sleep_until(edit self, time: Moment) fails PowerOff {
+    if @cut_by(min(time, @end)) is some(cut) { @cut_power(cut) }
+    if time > @end {
+      @is_over = true
+      fail PowerOff {}
+    }
+
+    @time = max(@time, time)
+  }
+}
+
+pub Station is Eeprom {
+  fn read(self, address: Size, edit bytes: [u8]) { @chip.read(address, edit bytes) }
+
+  fn write(edit self, address: Size, byte: u8) fails PowerOff {
+    done = @time + hardware.byte_write_time
+    if @cut_by(done) is some(cut) {
+      @chip.write(address, garbage(cut))
+      @cut_power(cut)
+    }
+
+    @chip.write(address, byte)
+    @time = done
+  }
+}
+
+// Returns what a write leaves if it's cut at this time. It's a hash, so that a run can be repeated.
+fn garbage(time: Moment) -> u8 { u8((u64.wrap(time.micros()) *% 0x9e37_79b9_7f4a_7c15) >> 56) }
+
+pub Station is Wires {
+  fn send(edit self, pulses: [Pulse], length: Duration) fails PowerOff {
+    cut = @cut_by(@time + length)
+    end = cut else (@time + length)
+    var total = 0
+    for pulse in pulses {
+      drawn = @wires[pulse.line].drive(pulse.polarity, pulse.limit, @time, end)
+      @readings[pulse.line] = drawn
+      total += drawn
+      Logbook.note(@time, :line(pulse.line, :pulsed(pulse.polarity, drawn)))
+    }
+
+    if total > @supply { panic("the master overloaded the supply") }
+    @peak_current = max(@peak_current, total)
+
+    if cut is not none {
+      for pulse in pulses {
+        Logbook.note(end, :line(pulse.line, :interrupted(pulse.polarity, end - @time)))
+      }
+
+      @cut_power(end)
+    }
+
+    @time = end
+  }
+
+  fn reading(self, line: Size) -> Milliamps { @readings[line] }
+}
