@@ -1,0 +1,98 @@
+// What the master knows about one line, and what it does with that line in each beat.
+import ./current { Fault, Load, Milliamps }
+import ./dial { Beat, Position }
+import ./hardware { Timer }
+import ./logbook { LineEvent, Logbook }
+
+// The last thing that the log said about the line's time.
+type Pace = unknown | hurrying | waiting | right
+
+pub type Line {
+  pub readonly index: Size,
+  pub readonly load: Load,
+  // Whether the pulse for the saved position may not have reached the clocks. After an outage
+  // there's no telling, and so the pulse is repeated: only clocks that missed it will step.
+  pub readonly is_owed_pulse: Bool,
+  fault: Fault? = none,
+  pace: Pace = :unknown,
+}
+
+pub fn Line.new(index: Size, load: Load) -> Line {
+  claim result.is_owed_pulse
+
+  Line { index, load, is_owed_pulse: true }
+}
+
+// Decides whether the line steps in this beat, and returns the position to save for it.
+pub fn Line.begin_beat(edit self, hands: Position, beat: Beat, minute: Moment) -> Position {
+  // A line never moves on while it's owed a pulse. Otherwise it steps exactly if hurrying is best.
+  spec behind = dial.lag(hands, dial.position_at(minute))
+  claim if not old @is_owed_pulse and behind > 0 and dial.plan(behind, beat) is :hurry(_) {
+    result == dial.next(hands) and @is_owed_pulse
+  } else {
+    result == hands and @is_owed_pulse == old @is_owed_pulse
+  }
+
+  if @is_owed_pulse {
+    if @fault is none { @note(:repeating(hands)) }
+    return hands
+  }
+
+  lag = dial.lag(hands, dial.position_at(minute))
+  if lag == 0 {
+    @set_pace(:right, :right(hands))
+    return hands
+  }
+
+  match dial.plan(lag, beat) {
+    :wait(last) => {
+      @set_pace(:waiting, :waiting(hands, lag, minute + 1m * (last / beat.per_minute)))
+      hands
+    }
+    :hurry(last) => {
+      is_ordinary_step = lag == 1 and @pace == :right
+      if not is_ordinary_step {
+        @set_pace(:hurrying, :hurrying(hands, lag, minute + 1m * (last / beat.per_minute)))
+      }
+
+      @is_owed_pulse = true
+      dial.next(hands)
+    }
+  }
+}
+
+// A line with a short or a break is only tried once a minute.
+pub fn Line.is_due(self, beat: Beat) -> Bool {
+  @is_owed_pulse and (beat.number == 0 or not @is_stopped())
+}
+
+// Takes the current of a pulse that ran to its end.
+pub fn Line.finish_pulse(edit self, reading: Milliamps, hands: Position, minute: Moment) {
+  // A pulse that met a short or a break is still owed.
+  claim @is_owed_pulse == (@load.diagnose(reading) is some(:short | :open))
+
+  fault = @load.diagnose(reading)
+  if fault != @fault {
+    @note(if fault is some(found) { :faulty(found, reading) } else { :healthy })
+  }
+
+  @fault = fault
+  @is_owed_pulse = @is_stopped()
+  if @is_owed_pulse {
+    @pace = :unknown
+  } else if hands == dial.position_at(minute) {
+    @set_pace(:right, :right(hands))
+  }
+}
+
+// Whether the line has nothing to do until the next minute.
+pub fn Line.is_idle(self) -> Bool { @is_stopped() or @pace is :right | :waiting }
+
+fn Line.is_stopped(self) -> Bool { @fault is some(fault) and fault.stops_line() }
+
+fn Line.set_pace(edit self, pace: Pace, news: LineEvent) {
+  if @pace != pace { @note(news) }
+  @pace = pace
+}
+
+fn Line.note(self, event: LineEvent) { Logbook.note(Timer.now(), :line(@index, event)) }
