@@ -1,0 +1,25 @@
+// Puts the master in the simulated station, and starts it again after each outage.
+import ./hardware { Eeprom, PowerOff, Timer, Wires }
+import ./master { Settings }
+import ./scenario { Scenario }
+import ./station { Station }
+
+// Fails if the master couldn't keep time with this supply and memory.
+pub fn install(scenario: Scenario) -> Settings {
+  claim if succeeds { result.timetable.supply == scenario.supply }
+
+  lines = scenario.wires.map(wire => (wire.load(), wire.clocks[0].hands))
+  Settings(lines, scenario.supply, scenario.memory.size)
+}
+
+// Returns the station as it is at the end of the run.
+pub fn run(scenario: Scenario, settings: Settings) -> Station {
+  var station = Station(scenario)
+  while station.wait_for_power() {
+    with Timer, Eeprom, Wires = edit station {
+      master.run(settings) catch PowerOff(_) {}
+    }
+  }
+
+  station
+}

@@ -1,0 +1,114 @@
+import ./logbook { Event, LineEvent, Logbook }
+
+// The supply can drive `up` and `hall` together, and `down` after them.
+const lines = """
+  supply 80mA
+  line up 10mA a b c d
+  line down 20mA e f
+  line hall 15mA g
+  """
+
+const six = Moment.epoch() + 6h
+
+data Log { entries: List<(Moment, Event)> = [] }
+
+Log is Logbook {
+  fn note(edit self, time: Moment, event: Event) { @entries.push((time, event)) }
+}
+
+data Outcome { station: Station, log: Log }
+
+// Runs the three lines from six o'clock. An @ in the troubles stands for the date.
+fn outcome(length: Str, troubles: Str) -> Outcome {
+  given = scenario.parse("run @ 06:00 for {length}\n{lines}\n{troubles}".replace("@", "1970-01-01"))
+  var log = Log {}
+  station = with Logbook = edit log { run(given, install(given)) }
+  Outcome { station, log }
+}
+
+fn Outcome.dials(self) -> List<Int> {
+  @station.wires.flat_map(wire => wire.clocks.map(clock => Int(clock.hands)))
+}
+
+fn Outcome.all_show(self, hands: Int) -> Bool { @dials().all(shown => shown == hands) }
+
+fn Outcome.events(self, line: Int) -> List<(Moment, LineEvent)> {
+  @log.entries.filter_map(((time, event)) => {
+    if event is :line(index, detail) and index == line { (time, detail) } else { none }
+  })
+}
+
+fn Outcome.faults(self, line: Int) -> List<LineEvent> {
+  @events(line).map(((_, event)) => event).filter(event => event is :faulty(_, _) | :healthy)
+}
+
+test "with no troubles, each minute costs one pulse for each line and one save" {
+  day = outcome("24h", "memory 110 bytes 1000 writes")
+  expect day.all_show(360) and day.faults(each(0..3)) == []
+  expect day.events(0).count(((_, event)) => event is :pulsed(_, _)) == 1 + 1440
+  expect day.station.chip.worst_wear() == 1440 / 10
+  expect day.station.peak_current == 55
+}
+
+test "the power may fail in any millisecond of a beat, and no clock gains or loses" {
+  length = each("1ms", "3m")
+  for ms in 0..1100 {
+    cut = "06:01:0{ms / 1000}.{(ms % 1000).zero_pad(3)}"
+    run = outcome("6m", "outage @ {cut} for {length}")
+    expect run.all_show(366) and run.faults(0) == []
+  }
+}
+
+test "a repeated pulse has the same polarity, and may itself be cut" {
+  run = outcome("5m", "outage @ 06:01:00.200 for 59.8s\noutage @ 06:02:00.270 for 59.73s")
+  polarities =
+    run.events(1).filter_map(((_, event)) => if event is :pulsed(sign, _) { sign } else { none })
+  expect polarities
+    == [:positive, :negative, :negative, :negative, :positive, :negative, :positive, :negative]
+  expect run.all_show(365)
+}
+
+test "each line hurries or waits for itself, and is right in the minute that it promised" {
+  run = outcome("40m", "hands up 5:00\nhands down 6:10\nhands hall 6:14")
+  expect run.all_show(400)
+  for (line, plan, right) in [
+    (0, LineEvent.hurrying(300, 60, six + 1m), 361),
+    (1, :waiting(370, 710, six + 10m), 370),
+    (2, :hurrying(374, 706, six + 12m), 372),
+  ] {
+    news = run.events(line).filter(((_, event)) => event is not :pulsed(_, _))
+    expect news.size == 3 and news[1].1 == plan
+    expect news[2].1 == :right(right) and news[2].0.round_down(1m) == six + 1m * (right - 360)
+  }
+}
+
+test "an outage of nearly twelve hours is waited out, with no steps" {
+  run = outcome("12h", "outage @ 06:00:30 for 11h55m")
+  expect run.all_show(360)
+  expect run.events(0).count(((_, event)) => event is :pulsed(_, _)) == 2
+}
+
+test "lines catch up after a short and a break, which don't disturb their neighbor" {
+  run = outcome("1h", "short up @ 06:05 for 30m\nopen down @ 06:10:00.300 for 7m")
+  expect run.all_show(420)
+  expect run.faults(0) == [:faulty(:short, 50), :healthy]
+  expect run.faults(1) == [:faulty(:open, 0), :healthy]
+  expect run.faults(2) == []
+}
+
+test "with every line shorted, the supply is at its limit and no further" {
+  run = outcome("5m", ["up", "down", "hall"].map(name => "short {name} @ 06:00 for 1h").join("\n"))
+  expect run.station.peak_current == 80 and run.all_show(360)
+}
+
+test "an unplugged clock is reported, and only it falls behind" {
+  run = outcome("1h", "unplug up c @ 06:10:30 for 4m")
+  expect run.dials() == [420, 420, 416, 420, 420, 420, 420]
+  expect run.faults(0) == [:faulty(:missing(1), 30), :healthy]
+}
+
+test "when the memory wears out, the clocks stop where it says, even after an outage" {
+  run = outcome("72h", "memory 33 bytes 10 writes\noutage @ 08:00 for 1h")
+  expect run.all_show(390)
+  expect run.log.entries.count(((_, event)) => event == :memory_worn_out) == 2
+}
