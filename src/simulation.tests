@@ -1,4 +1,5 @@
 import ./logbook { Event, LineEvent, Logbook }
+import ./dial
 
 // The supply can drive `up` and `hall` together, and `down` after them.
 const lines = """
@@ -111,4 +112,57 @@ test "when the memory wears out, the clocks stop where it says, even after an ou
   run = outcome("72h", "memory 33 bytes 10 writes\noutage @ 08:00 for 1h")
   expect run.all_show(390)
   expect run.log.entries.count(((_, event)) => event == :memory_worn_out) == 2
+}
+
+// Troubles crowd into the first seconds of a few minutes, where the saves and the pulses are.
+type Minute = Int where 0 <= it < 4
+type Offset = Int where 0 <= it < 2400
+type Trouble = outage | short_up | short_down | open_down | open_hall | unplug_a | unplug_f
+data Incident { trouble: Trouble, from: (Minute, Offset), length: (Minute, Offset) }
+type Incidents = List<Incident> where it.size <= 12
+
+table statement(trouble: Trouble) -> Str {
+  :outage     => "outage"
+  :short_up   => "short up"
+  :short_down => "short down"
+  :open_down  => "open down"
+  :open_hall  => "open hall"
+  :unplug_a   => "unplug up a"
+  :unplug_f   => "unplug down f"
+}
+
+fn Incident.text(self) -> Text {
+  start = "06:0{@from.0}:0{@from.1 / 1000}.{(@from.1 % 1000).zero_pad(3)}"
+  "{statement(@trouble)} @ {start} for {@length.0 * 60_000 + @length.1 + 1}ms"
+}
+
+test "after any troubles, each dial is right unless it was unplugged and reported" (
+  incidents: Incidents,
+  hands: dial.Position,
+) {
+  troubles = incidents.map(incident => incident.text()).join("\n")
+  run = outcome("30m", "memory 22 bytes 9999 writes\nhands down {dial.text(hands)}\n{troubles}")
+  had = Set.of(incidents.map(incident => incident.trouble))
+
+  [a, b, c, d, e, f, g] = run.dials() else panic("expected seven dials")
+  expect [b, c, d, e, g] == [390; 5]
+  expect a == 390 or (had.has(:unplug_a) and run.faults(0).has(:faulty(:missing(1), 30)))
+  expect f == 390 or (had.has(:unplug_f) and run.faults(1).has(:faulty(:missing(1), 20)))
+  expect had.has(:open_hall) or run.faults(2) == []
+  expect run.station.peak_current <= 80
+}
+
+test "a line that's left alone is right in the minute that its plan gave" (
+  hands: dial.Position,
+  power_on: u16,
+) {
+  run = outcome("20m", "hands up {dial.text(hands)}\noutage @ 06:00 for {Int(power_on) + 1}ms")
+  (right_at, _) = run.events(0).first_where(((_, event)) => event is :right(_))
+    else panic("the line was never right")
+
+  for (_, event) in run.events(0) {
+    if event is :hurrying(_, _, until) | :waiting(_, _, until) {
+      expect until == right_at.round_down(1m)
+    }
+  }
 }
