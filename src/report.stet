@@ -1,0 +1,139 @@
+// Prints the log as the run goes, and gathers the faults in it for the stationmaster's summary.
+import time
+import unicode
+import ./current { Fault }
+import ./dial { Lag, Polarity }
+import ./logbook { Event, LineEvent, Logbook }
+import ./station { Station }
+import ./wire { Wire }
+
+data Finding { first_seen: Moment, times: Int = 0 }
+
+data LineReport { name: Text, clocks: Size, findings: Map<Fault, Finding> = Map() }
+
+pub type Report { lines: List<LineReport>, shows_pulses: Bool, memory_wore_out: Moment? = none }
+
+pub fn Report.new(wires: [Wire], shows_pulses: Bool) -> Report {
+  lines = wires.map(wire => LineReport { name: wire.name, clocks: wire.clocks.size })
+  Report { lines, shows_pulses }
+}
+
+pub Report is Logbook {
+  fn note(edit self, moment: Moment, event: Event) {
+    if event is :line(_, :pulsed(_, _)) and not @shows_pulses { return }
+    Console.print("{timestamp(moment)}  {@describe(event)}")
+
+    if event is :line(index, :faulty(fault, _)) {
+      @lines[index].findings.get_or_insert(fault, Finding { first_seen: moment }).times += 1
+    } else if event is :memory_worn_out {
+      @memory_wore_out = @memory_wore_out else moment
+    }
+  }
+}
+
+fn Report.describe(self, event: Event) -> Text {
+  match event {
+    :power_on => "power on"
+    :power_failed => "POWER FAILED"
+    :memory_worn_out => "MEMORY WORN OUT; stopping every line"
+    :line(index, detail) => "{@lines[index].name}: {@lines[index].describe(detail)}"
+  }
+}
+
+fn LineReport.describe(self, event: LineEvent) -> Text {
+  match event {
+    :pulsed(polarity, drawn) => "{sign(polarity)} pulse, {drawn} mA"
+    :interrupted(polarity, after) => "{sign(polarity)} pulse cut off after {after.ms()} ms"
+    :repeating(hands) => "repeating the {sign(dial.polarity(hands))} pulse for {dial.text(hands)}"
+    :hurrying(hands, lag, until) =>
+      "shows {dial.text(hands)}, {error_text(lag)}; hurrying until {minute_text(until)}"
+    :waiting(hands, lag, until) =>
+      "shows {dial.text(hands)}, {error_text(lag)}; waiting until {minute_text(until)}"
+    :right(hands) => "right at {dial.text(hands)}"
+    :faulty(fault, drawn) => {
+      action = if fault.stops_line() { "trying again each minute" } else { "driving the rest" }
+      "FAULT: {@fault_text(fault)} ({drawn} mA); {action}"
+    }
+    :healthy => "current is normal again"
+  }
+}
+
+fn LineReport.fault_text(self, fault: Fault) -> Text {
+  match fault {
+    :short => "short circuit"
+    :open => "no clock answers"
+    :missing(count) => "{count} of {@clocks} clocks missing"
+  }
+}
+
+pub fn Report.needs_inspection(self) -> Bool {
+  @memory_wore_out is not none or @lines.any(line => not line.findings.is_empty())
+}
+
+pub fn Report.summary(self, station: Station) -> Text {
+  worst_wear = station.chip.worst_wear().with_commas()
+  """
+    Dials at {timestamp(station.end)}:
+    {dial_table(station)}
+    Supply: {station.peak_current} mA at most, of {station.supply} mA.
+    Memory: {worst_wear} of {station.chip.endurance.with_commas()} writes used on the most worn byte.
+
+    {@inspection_list(station.wires)}
+    """
+}
+
+// This is what the simulated hands really show, which the master can't see.
+fn dial_table(station: Station) -> Text {
+  right = dial.position_at(station.end)
+  var rows = List<List<Text>>()
+  for wire in station.wires {
+    for clock in wire.clocks {
+      lag = dial.lag(clock.hands, right)
+      rows.push(["  {wire.name}", clock.name, dial.text(clock.hands), error_text(lag)])
+    }
+  }
+
+  unicode.format_table(rows, [:left, :left, :right])
+}
+
+// This has only what the master found. A current can't tell one dial on a line from another.
+fn Report.inspection_list(self, wires: [Wire]) -> Text {
+  if not @needs_inspection() { return "Nothing needs inspection." }
+
+  var list = "To inspect:"
+  if @memory_wore_out is some(moment) {
+    list.add("\n  the memory, and then every dial\n    worn out at {timestamp(moment)}")
+  }
+
+  for index, line in @lines {
+    if line.findings.is_empty() { continue }
+    list.add("\n  {line.name}: {wires[index].clocks.map(clock => clock.name).join(", ")}")
+    for fault, finding in line.findings {
+      when = if finding.times == 1 { "at" } else { "{finding.times} times, first at" }
+      list.add("\n    {line.fault_text(fault)} {when} {timestamp(finding.first_seen)}")
+    }
+  }
+
+  list
+}
+
+fn error_text(lag: Lag) -> Text {
+  if lag == 0 { return "right" }
+  if lag <= dial.minutes_per_turn / 2 { return "{lag} min slow" }
+  "{dial.minutes_per_turn - lag} min fast"
+}
+
+table sign(polarity: Polarity) -> Str {
+  :positive => "+"
+  :negative => "-"
+}
+
+fn minute_text(moment: Moment) -> Text {
+  clock = time.time_of_day(moment)
+  "{clock.hour.zero_pad(2)}:{clock.minute.zero_pad(2)}"
+}
+
+fn timestamp(moment: Moment) -> Text {
+  clock = time.time_of_day(moment)
+  "{time.date(moment)} {minute_text(moment)}:{clock.second.zero_pad(2)}.{clock.ms.zero_pad(3)}"
+}
