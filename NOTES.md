@@ -3,6 +3,7 @@
 ## Open questions
 - **Should the clocks stop when the memory wears out?** They do. A master that went on without saving would come back from the next outage believing in old positions, and set every dial wrong without knowing it.
 - **Should a line go on when only some of its clocks answer?** It does, so that the other dials stay right. The current shows how many clocks are missing but not which, so the whole line is listed for inspection.
+- **May a line use the whole supply?** Not quite. It needs one coil's current to spare, or a short would look like a healthy line, so a station without that is refused.
 
 ## Rules that must always hold
 1. No clock steps twice for one minute, or misses one, wherever the power is cut. An interrupted pulse is repeated with the same polarity.
@@ -11,3 +12,15 @@
 4. A power cut, even in the middle of a save, never makes the master forget where the hands are.
 5. No part of the memory wears out long before the rest.
 6. A short, a broken wire or a missing clock that spoils a pulse is reported, and a healthy line never is.
+
+## Other rules
+- The master has a battery clock that's always right. Times have no zone and no summer time.
+- Dials have twelve hours. If hurrying and waiting would end in the same beat, the line waits.
+- The last pulse is repeated at every power-on, including the first, in a beat of its own. Plans are made in the next beat.
+- A fault during any part of a pulse counts for the whole pulse. One that meets no pulse goes unnoticed, and does no harm.
+- A fault is logged when it appears or changes, and again after an outage. It stays on the inspection list even if it clears.
+- A line whose clocks are all unplugged reads as open, so it's held and loses nothing.
+- A clock that was unplugged while others went on stays slow. Nobody resets it during a run.
+- A dial that's wrong at the end only because of an outage shows in the table of dials, but doesn't need inspection.
+- A beat that starts by the end of the run is finished. Each run begins with a blank memory.
+- A current is from 1 to 1,000,000 mA, and a run has to end by the year 9999.
