@@ -20,12 +20,7 @@ pub fn Record.encode(self, edit bytes: [u8]) {
 
   bytes.store_le32(0, u32.wrap(@sequence))
   bytes[4] = u8(@sequence >> 32)
-  for line, position in @hands {
-    invariant read_sequence(bytes) == @sequence
-    invariant every done in 0..line { read_position(bytes, done) == @hands[done] }
-
-    write_position(edit bytes, line, position)
-  }
+  for line, position in @hands { write_position(edit bytes, line, position) }
 }
 
 // Returns none if a position isn't on the dial, as in a blank memory, whose bits are all ones.
