@@ -36,7 +36,7 @@ Proved:
 - The current limits of the pulses that are on together never add up to more than the supply that the master was given.
 - Every pulse has the polarity of its line's saved position, and each position has the opposite polarity to the one before.
 - A saved position moves one step at a time, and never while its line is owed a pulse. A line is owed one after a restart, after a step is saved, and after a pulse that read as a short or an open line.
-- A line that isn't owed a pulse steps exactly when the plan is to hurry. The plan names the first beat in which either hurrying or waiting would be right, and chooses a way that is. That the master then keeps to those beats is only tested.
+- A line that isn't owed a pulse steps exactly when the plan is to hurry. The plan names the first beat in which either hurrying or waiting would be right, and chooses a way that is. Telling the right time, and keeping to those beats, are only tested.
 - A reading within half a coil's current of a full line, an empty one or one with clocks missing is diagnosed as that, and one at the driver's limit as a short.
 - A record's bytes read back as they were written, and a save never writes in the slot that it holds to be the newest. Finding that slot after an outage is only tested.
 

@@ -7,6 +7,7 @@ import system
 import ./hardware { Wires }
 import ./logbook { Logbook }
 import ./master { MemoryTooSmall, Settings }
+import ./memory
 import ./report { Report }
 import ./scenario { Invalid, Scenario }
 import ./simulation
@@ -14,6 +15,9 @@ import ./timetable { Unworkable }
 
 // Every pulse goes through the function whose claims limit its current and fix its polarity.
 claim never uses Wires.send except [master.Master.pulse_group]
+
+// Every save goes through the function whose claim says how a position may move.
+claim never uses memory.Memory.save except [master.Master.save_steps]
 
 // Drives a station's simulated clocks through the outages and faults in a scenario.
 data Options {
@@ -37,7 +41,7 @@ fn read_scenario(file: cli.FileOrDash?) -> Scenario fails Refusal {
 fn install(given: Scenario) -> Settings fails Refusal {
   simulation.install(given) catch e {
     message = match e {
-      MemoryTooSmall(memory) => "the memory needs {memory.needed} bytes to hold two records"
+      MemoryTooSmall(small) => "the memory needs {small.needed} bytes to hold two records"
       Unworkable(:line_too_heavy(member)) =>
         "{given.wires[member.line].name} needs a supply of {member.limit} mA: "
           + "a coil's current for each clock, and one more to detect a short"
