@@ -10,7 +10,7 @@
 2. A line hurries or waits, whichever shows the right time sooner.
 3. The pulses that are on together never draw more than the supply's limit, even into a short.
 4. A power cut, even in the middle of a save, never makes the master forget where the hands are.
-5. No part of the memory wears out long before the rest.
+5. No part of the memory wears out long before the rest, even if saves are cut again and again. Rule 4 comes first, so the slot that holds the newest record takes no wear until another save finishes.
 6. A short, a broken wire or a missing clock that spoils a pulse is reported, and a healthy line never is.
 
 ## Other rules

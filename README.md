@@ -27,7 +27,7 @@ A scenario has one statement on each line, and `#` starts a comment. It needs `r
 - **Beats.** The lines are packed into groups that the supply can drive at once. A beat has time for one save and a 500 ms pulse for each group, and a hurrying line steps once in each. There are at most 60 beats in a minute, and a station that can't fit 2 is refused.
 - **Cuts.** A position is saved before its pulse is sent, and its polarity follows from whether the minute is even. After an outage the master repeats that pulse, which moves only the clocks that missed it.
 - **Current.** A line's driver is limited to one coil more than the line should draw, and that much of the supply is set aside for it. A short or an open line is held and tried each minute, and then catches up. A line that has lost only some clocks goes on.
-- **Memory.** Records of ten bits a line go around a ring of slots. Each byte is read back, and a worn slot is passed over.
+- **Memory.** Records of ten bits a line go around a ring of slots. Each byte is read back, and a worn slot is passed over. If a restart finds a slot half written, the clock picks where the ring goes on, so that cut saves don't all wear the same slot.
 
 The master is src/master.stet and what it imports, and reaches its devices through src/hardware.stet. src/station.stet simulates them.
 

@@ -53,7 +53,7 @@ pub fn run(settings: Settings) -> never fails PowerOff {
 
   var master = Master {
     lines: List.filled_by(settings.loads.size, index => Line(index, settings.loads[index])),
-    memory: Memory.load(settings.memory_size, settings.installed_hands),
+    memory: Memory.load(settings.memory_size, settings.installed_hands, Timer.now()),
     targets: settings.installed_hands,
     pulses: [],
   }

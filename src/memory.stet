@@ -4,6 +4,7 @@
 // A save makes the tags differ, writes the record, and makes them match again. So a tag is only
 // written while the record between the tags is whole, and it doesn't matter what a power cut leaves
 // in that byte. Unlike a checksum, this can't pass a torn record by chance.
+import random
 import ./dial { Position }
 import ./hardware { Eeprom }
 import ./record { Record, Sequence }
@@ -14,9 +15,10 @@ pub type WornOut {}
 pub type Memory {
   pub readonly saved: Record,
   newest_slot: Size,
+  next_slot: Size,  // the first that a save will try
   slots: Size,
   buffer: List<u8>,  // room for one record's bytes
-} where 2 <= slots and newest_slot < slots
+} where 2 <= slots and newest_slot < slots and next_slot < slots
 
 pub fn slot_size(lines: Size) -> Size { record.size(lines) + 2 }
 
@@ -27,24 +29,40 @@ pub fn save_time(lines: Size) -> Duration { hardware.byte_write_time * slot_size
 pub fn smallest_size(lines: Size) -> Size { 2 * slot_size(lines) }
 
 // Finds the newest record. If there's none, the hands are still where they were installed.
-pub fn Memory.load(size: Size, installed: [Position]) -> Memory {
+pub fn Memory.load(size: Size, installed: [Position], now: Moment) -> Memory {
   require size >= smallest_size(installed.size)
 
   var bytes = List.filled(slot_size(installed.size), u8(0))
   slots = size / bytes.size
   var saved = Record { sequence: 0, hands: installed }, newest_slot = slots - 1
+  var has_torn_slot = false
 
   // Going backward meets newer records first, so that few have to be decoded.
   for slot in reverse 0..slots {
     Eeprom.read(slot * bytes.size, edit bytes)
     body = bytes[1..bytes.size - 1]
     is_whole = bytes[0] == bytes[bytes.size - 1]
+    if not is_whole { has_torn_slot = true }
     if not is_whole or record.read_sequence(body) <= saved.sequence { continue }
     saved = record.decode(body, installed.size) else continue
     newest_slot = slot
   }
 
-  Memory { saved, newest_slot, slots, buffer: List.filled(record.size(installed.size), u8(0)) }
+  Memory {
+    saved,
+    newest_slot,
+    next_slot: (newest_slot + if has_torn_slot { scatter(slots, now) } else { 1 }) % slots,
+    slots,
+    buffer: List.filled(record.size(installed.size), u8(0)),
+  }
+}
+
+// Returns how far around the ring to go on after a save was cut. Saves that are cut again and again
+// would wear out the slot after the newest, if each began there. They can't keep count in the
+// EEPROM, since any write may be the one that's cut, so the clock picks their slot.
+fn scatter(slots: Size, now: Moment) -> Size {
+  var rng = random.new(now.micros())
+  1 + rng.below(slots - 1)
 }
 
 // Saves the positions in the next slot that will take them.
@@ -59,11 +77,12 @@ pub fn Memory.save(edit self, hands: [Position]) {
 
   next = Record { sequence: Sequence(@saved.sequence + 1), hands }
   next.encode(edit @buffer)
-  for distance in 1..@slots {
-    slot = (@newest_slot + distance) % @slots
-    if write_slot(slot * (@buffer.size + 2), @buffer) {
+  for distance in 0..@slots {
+    slot = (@next_slot + distance) % @slots
+    if slot != @newest_slot and write_slot(slot * (@buffer.size + 2), @buffer) {
       @saved = next
       @newest_slot = slot
+      @next_slot = (slot + 1) % @slots
       return
     }
   }

@@ -4,7 +4,7 @@ import ./hardware { PowerOff }
 // The power fails after this many whole writes, and leaves `garbage` in the next byte.
 data Cut { writes: Int, garbage: u8 }
 
-type Bench { chip: Chip, cut: Cut? = none }
+type Bench { chip: Chip, cut: Cut? = none, now: Moment = Moment.epoch(), interval: Duration = 1m }
 
 Bench is Eeprom {
   fn read(self, address: Size, edit bytes: [u8]) { @chip.read(address, edit bytes) }
@@ -27,15 +27,18 @@ const installed: List<Position> = [100, 200]
 
 fn Bench.load(edit self) -> List<Position> {
   size = @chip.bytes.size
-  with Eeprom = edit self { Memory.load(size, installed).saved.hands }
+  now = @now
+  with Eeprom = edit self { Memory.load(size, installed, now).saved.hands }
 }
 
 // Starts a master's memory, saves once, and returns whether the save finished.
 fn Bench.save(edit self, hands: [Position], cut: Cut? = none) -> Bool {
   size = @chip.bytes.size
   @cut = cut
+  @now += @interval
+  now = @now
   with Eeprom = edit self {
-    var memory = Memory.load(size, installed)
+    var memory = Memory.load(size, installed, now)
     memory.save(hands) catch _ { return false }
   }
 
@@ -102,6 +105,47 @@ test "every slot gives its whole life, even with a restart before each save" {
 
   expect not bench.save([500, 0])
   expect bench.load() == [499, 0]
+}
+
+// Returns the writes to each slot's most worn byte.
+fn Bench.slot_wear(self) -> List<Int> {
+  @chip.writes.chunks(slot_size(installed.size)).map(writes => writes.max() else 0)
+}
+
+test "saves that are always cut wear every slot alike, apart from the newest" {
+  var bench = Bench { chip: Chip(50, 1000), interval: each(1s, 1m, 24h) }
+  expect bench.save([1, 1])
+  while bench.chip.worst_wear() < 1000 {
+    expect not bench.save([2, 2], Cut { writes: 0, garbage: 77 })
+  }
+
+  expect bench.slot_wear()[0] == 1 and bench.slot_wear()[1..].all(wear => wear >= 800)
+  expect bench.load() == [1, 1]
+}
+
+test "cuts that come once in each lap of the ring don't single out a slot" {
+  var bench = Bench { chip: Chip(50, 1000) }, saves = 0
+  cut = Cut { writes: each(0, 1, 2), garbage: 77 }
+  while bench.chip.worst_wear() < 1000 {
+    for attempt in 0..15 {
+      saves += 1
+      _ = bench.save([saves % 720, 0], if attempt < 10 { cut } else { none })
+    }
+  }
+
+  expect bench.slot_wear().all(wear => wear >= 800)
+}
+
+test "a slot that's worn out passes on only its own share of the cut saves" {
+  var bench = Bench { chip: Chip(50, 1000) }
+  for _ in 0..1000 { bench.chip.write(0, 0xff) }
+  for saves in 0..1500 {
+    expect not bench.save([saves % 720, 0], Cut { writes: 1, garbage: 77 })
+  }
+
+  // A blank memory counts its last slot as the newest, so a share is 375.
+  [_, next, third, fourth, 0] = bench.slot_wear() else panic("expected the last slot to be unworn")
+  expect next <= 2 * 400 and max(third, fourth) <= 400
 }
 
 test "a slot with a worn byte is passed over" {

@@ -114,6 +114,21 @@ test "when the memory wears out, the clocks stop where it says, even after an ou
   expect run.log.entries.count(((_, event)) => event == :memory_worn_out) == 2
 }
 
+test "an outage in every save for five hours doesn't wear out one part of the memory" {
+  // The power is back a second before each minute, and fails again in the first byte of its save.
+  outages = List.filled_by(300, index => {
+    minute = 361 + index
+    "outage @ {(minute / 60).zero_pad(2)}:{(minute % 60).zero_pad(2)}:00.002 for 57.998s"
+  })
+
+  run = outcome("6h", "memory 330 bytes 100 writes\n{outages.join("\n")}")
+  expect run.all_show(0)
+  expect run.log.entries.count(((_, event)) => event == :power_failed) == 300
+
+  // An even share of 300 cut saves and 360 whole ones, among 30 slots, is 22.
+  expect run.station.chip.worst_wear() <= 33
+}
+
 // Troubles crowd into the first seconds of a few minutes, where the saves and the pulses are.
 type Minute = Int where 0 <= it < 4
 type Offset = Int where 0 <= it < 2400
