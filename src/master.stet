@@ -11,17 +11,20 @@ import ./timetable { Member, Timetable }
 
 // What the installer sets. It's fixed, and outlasts an outage.
 pub type Settings {
-  loads: List<Load>,
+  pub readonly loads: List<Load>,
   installed_hands: List<Position>,
   pub readonly memory_size: Size,
   pub readonly timetable: Timetable,
 }
+  claim @installed_hands.size == @loads.size
+  claim timetable.has_each_line_once(@timetable.groups, @loads.map(load => load.limit()))
 
 pub data MemoryTooSmall { needed: Size }
 
 // Takes each line's load, and where its hands stand.
 pub fn Settings.new(lines: [(Load, Position)], supply: Milliamps, memory_size: Size) -> Settings {
   claim if succeeds { result.timetable.supply == supply }
+  claim if succeeds { result.loads == lines.map(((load, _)) => load) }
 
   needed = memory.smallest_size(lines.size)
   if memory_size < needed { fail MemoryTooSmall { needed } }
@@ -49,6 +52,13 @@ pub fn run(settings: Settings) -> never fails PowerOff {
   // The pulses that are on together can't overload the supply, even if every line is shorted.
   claim before Wires.send(pulses, _) {
     pulses.sum(pulse => pulse.limit) <= settings.timetable.supply
+  }
+
+  // Each line's driver is limited for that line's own clocks.
+  claim before Wires.send(pulses, _) {
+    every pulse in pulses {
+      pulse.line < settings.loads.size and pulse.limit == settings.loads[pulse.line].limit()
+    }
   }
 
   var master = Master {
@@ -103,6 +113,10 @@ spec fn moved_safely(before: Line, from: Position, after: Line, to: Position) ->
 fn Master.pulse_group(edit self, group: [Member], beat: Beat, minute: Moment) {
   claim before Wires.send(pulses, _) {
     pulses.sum(pulse => pulse.limit) <= group.sum(member => member.limit)
+  }
+
+  claim before Wires.send(pulses, _) {
+    every pulse in pulses { group.has(Member { line: pulse.line, limit: pulse.limit }) }
   }
 
   // A line only ever gets the polarity of its saved position.

@@ -7,6 +7,7 @@ import ./station { Station }
 // Fails if the master couldn't keep time with this supply and memory.
 pub fn install(scenario: Scenario) -> Settings {
   claim if succeeds { result.timetable.supply == scenario.supply }
+  claim if succeeds { result.loads == scenario.wires.map(wire => wire.load()) }
 
   lines = scenario.wires.map(wire => (wire.load(), wire.clocks[0].hands))
   Settings(lines, scenario.supply, scenario.memory.size)

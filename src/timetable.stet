@@ -16,11 +16,30 @@ pub type Timetable {
 }
   claim every group in @groups { group.sum(member => member.limit) <= @supply }
 
+// Whether each line is in exactly one group, once, with its own limit, and there's nothing else.
+pub spec fn has_each_line_once(groups: [List<Member>], limits: [Milliamps]) -> Bool {
+  (every line in 0..limits.size { places(groups, line) == 1 }) and every group in groups {
+    every member in group {
+      member.line < limits.size and member.limit == limits[member.line]
+    }
+  }
+}
+
+pub spec fn places(groups: [List<Member>], line: Int) -> Int {
+  groups.sum(group => group.count(member => member.line == line))
+}
+
 pub type Unworkable = line_too_heavy(Member) | beat_too_long(Duration)
 
 // Takes each line's limit, and the time that a save may need.
 pub fn Timetable.new(limits: [Milliamps], supply: Milliamps, save_time: Duration) -> Timetable {
   require save_time > 0s
+  claim if succeeds { has_each_line_once(result.groups, limits) }
+
+  // A beat has time for a save and every group's pulse.
+  claim if succeeds {
+    save_time + pulse_length * result.groups.size <= 1m / result.beats_per_minute
+  }
 
   groups = pack(limits, supply)
   busy_time = save_time + pulse_length * groups.size
@@ -36,9 +55,18 @@ fn pack(limits: [Milliamps], supply: Milliamps) -> List<List<Member>> {
     every group in result { group.sum(member => member.limit) <= supply }
   }
 
+  claim if succeeds { has_each_line_once(result, limits) }
+  claim fails == any limit in limits { limit > supply }
+
   members = List.filled_by(limits.size, line => Member { line, limit: limits[line] })
+  prove every line in 0..limits.size { members.count(other => other.line == line) == 1 }
   var groups = List<List<Member>>()
-  for member in members.sorted_by(member => -member.limit) {
+  sorted = members.sorted_by(member => -member.limit)
+  for done, member in sorted {
+    invariant every line in 0..limits.size {
+      places(groups, line) == sorted[..done].count(other => other.line == line)
+    }
+
     if member.limit > supply { fail Unworkable.line_too_heavy(member) }
     room = groups.find_where(group => group.sum(other => other.limit) <= supply - member.limit)
     if room is some(index) { groups[index].push(member) } else { groups.push([member]) }

@@ -44,11 +44,16 @@ pub fn Wire.drive(
   start: Moment,
   end: Moment,
 ) -> Milliamps {
+  // Whatever is wrong with it, a line stays within the limit that's set for its load.
+  claim if limit >= (old self).load().limit() { result <= limit }
+
   if @breaks.overlaps(start, end) { return 0 }
   if @shorts.overlaps(start, end) { return limit }
 
   var drawn = 0
-  for edit clock in @clocks {
+  for done, edit clock in @clocks {
+    invariant drawn <= done * @coil
+
     if clock.unplugged.overlaps(start, end) { continue }
     clock.energize(polarity, end - start)
     drawn += @coil
