@@ -16,6 +16,7 @@ pub type Line {
   fault: Fault? = none,
   pace: Pace = :unknown,
 }
+  claim @is_owed_pulse or @fault is not some(:short | :open)
 
 pub fn Line.new(index: Size, load: Load) -> Line {
   claim result.is_owed_pulse
@@ -63,6 +64,9 @@ pub fn Line.begin_beat(edit self, hands: Position, beat: Beat, minute: Moment) -
 
 // A line with a short or a break is only tried once a minute.
 pub fn Line.is_due(self, beat: Beat) -> Bool {
+  claim if result { @is_owed_pulse }
+  claim if @is_owed_pulse and (beat.number == 0 or @fault is not some(:short | :open)) { result }
+
   @is_owed_pulse and (beat.number == 0 or not @is_stopped())
 }
 
@@ -76,8 +80,8 @@ pub fn Line.finish_pulse(edit self, reading: Milliamps, hands: Position, minute:
     @note(if fault is some(found) { :faulty(found, reading) } else { :healthy })
   }
 
+  @is_owed_pulse = fault is some(found) and found.stops_line()
   @fault = fault
-  @is_owed_pulse = @is_stopped()
   if @is_owed_pulse {
     @pace = :unknown
   } else if hands == dial.position_at(minute) {

@@ -5,6 +5,7 @@ import cli
 import io
 import system
 import ./hardware { Wires }
+import ./line
 import ./logbook { Logbook }
 import ./master { MemoryTooSmall, Settings }
 import ./memory
@@ -15,6 +16,10 @@ import ./timetable { Unworkable }
 
 // Every pulse goes through the function whose claims limit its current and fix its polarity.
 claim never uses Wires.send except [master.Master.pulse_group]
+
+// Nothing else can let a line off the pulse that it's owed, or move it on.
+claim never uses line.Line.finish_pulse except [master.Master.pulse_group]
+claim never uses line.Line.begin_beat except [master.Master.save_steps]
 
 // Every save goes through the function whose claim says how a position may move.
 claim never uses memory.Memory.save except [master.Master.save_steps]

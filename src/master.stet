@@ -46,6 +46,7 @@ type Master {
   targets: List<Position>,
   pulses: List<Pulse>,
 }
+  claim @targets.size == @lines.size and @memory.saved.hands.size == @lines.size
 
 // Runs from when the power comes on until it fails.
 pub fn run(settings: Settings) -> never fails PowerOff {
@@ -61,6 +62,13 @@ pub fn run(settings: Settings) -> never fails PowerOff {
     }
   }
 
+  // The master starts from what it finds in the EEPROM, and with a repeat of each line's pulse.
+  claim before Master.run_beat(state, _, _, _) {
+    Master.run_beat called
+      or (state.lines.all(line => line.is_owed_pulse)
+        and any Memory.load(_, _, _) returned found { state.memory == found })
+  }
+
   var master = Master {
     lines: List.filled_by(settings.loads.size, index => Line(index, settings.loads[index])),
     memory: Memory.load(settings.memory_size, settings.installed_hands, Timer.now()),
@@ -73,15 +81,61 @@ pub fn run(settings: Settings) -> never fails PowerOff {
     (beat, start) = settings.timetable.next_beat(max(earliest, Timer.now()))
     minute = start.round_down(1m)
     Timer.sleep_until(start)
-    master.save_steps(beat, minute) catch WornOut(_) { give_up() }
-    for group in settings.timetable.groups { master.pulse_group(group, beat, minute) }
+    master.run_beat(settings, beat, minute) catch WornOut(_) { give_up() }
     earliest = if master.lines.all(line => line.is_idle()) { minute + 1m } else { start + 1us }
+  }
+}
+
+// Whether this line has been sent a pulse that ran to its end.
+spec fn was_pulsed(line: Int) -> Bool {
+  any Wires.send(pulses, _) returned _ { pulses.any(pulse => pulse.line == line) }
+}
+
+// Whether it has, and drew a current that shows neither a short nor an open line.
+spec fn got_through(line: Int, load: Load) -> Bool {
+  was_pulsed(line)
+    and any Wires.reading(asked) returned drawn {
+      asked == line and load.diagnose(drawn) is not some(:short | :open)
+    }
+}
+
+// Saves the beat's steps, and then pulses the lines a group at a time.
+fn Master.run_beat(edit self, settings: Settings, beat: Beat, minute: Moment) {
+  proved require @lines.size == settings.loads.size
+  claim @lines.size == old @lines.size
+
+  // No pulse is sent until the steps are saved.
+  claim before Wires.send(_, _) { Master.save_steps returned _ }
+
+  // A line that steps, or was due a pulse already, is sent one in this very beat.
+  claim if succeeds {
+    every index, line in old @lines {
+      if line.is_due(beat) or @memory.saved.hands[index] != (old @memory).saved.hands[index] {
+        was_pulsed(index)
+      }
+    }
+  }
+
+  @save_steps(beat, minute)
+  spec planned = @lines
+  spec saved = @memory
+  for done, group in settings.timetable.groups {
+    invariant @lines.size == planned.size and @memory == saved
+    invariant every index, line in planned {
+      if timetable.places(settings.timetable.groups[..done], index) == 0 {
+        @lines[index] == line
+      } else {
+        not line.is_due(beat) or was_pulsed(index)
+      }
+    }
+
+    @pulse_group(group, beat, minute)
   }
 }
 
 // One record covers all the lines that step in this beat.
 fn Master.save_steps(edit self, beat: Beat, minute: Moment) {
-  require @targets.size == @lines.size, @memory.saved.hands.size == @lines.size
+  claim @lines.size == old @lines.size
 
   // A saved position only moves by one step, once its last pulse has got through.
   claim if succeeds {
@@ -92,6 +146,15 @@ fn Master.save_steps(edit self, beat: Beat, minute: Moment) {
         line,
         @memory.saved.hands[index],
       )
+    }
+  }
+
+  // A line that steps is due its pulse at once, and one that was due stays so.
+  claim if succeeds {
+    every index, line in @lines {
+      line.is_due(beat)
+        == ((old @lines)[index].is_due(beat)
+          or @memory.saved.hands[index] != (old @memory).saved.hands[index])
     }
   }
 
@@ -111,12 +174,36 @@ spec fn moved_safely(before: Line, from: Position, after: Line, to: Position) ->
 }
 
 fn Master.pulse_group(edit self, group: [Member], beat: Beat, minute: Moment) {
-  claim before Wires.send(pulses, _) {
-    pulses.sum(pulse => pulse.limit) <= group.sum(member => member.limit)
+  proved require every member in group { member.line < @lines.size }
+  claim @lines.size == old @lines.size and @memory == old @memory
+
+  // Every line in the group that's due is sent a pulse, and the other lines are left as they are.
+  claim if succeeds {
+    every member in group {
+      not (old @lines)[member.line].is_due(beat) or was_pulsed(member.line)
+    }
   }
 
-  claim before Wires.send(pulses, _) {
-    every pulse in pulses { group.has(Member { line: pulse.line, limit: pulse.limit }) }
+  claim every index, line in old @lines {
+    @lines[index] == line or (line.is_due(beat) and group.any(member => member.line == index))
+  }
+
+  // A line stops being owed a pulse only when its own pulse got through. One that's cut off by an
+  // outage doesn't count, and nor does a reading that's left from an earlier pulse.
+  claim before Wires.reading(line) { was_pulsed(line) }
+  claim every index, line in old @lines {
+    if line.is_owed_pulse and not @lines[index].is_owed_pulse { got_through(index, line.load) }
+  }
+
+  // The pulses go out together, for the full length, to lines that are due, with their own limits.
+  claim Wires.send.calls.size <= 1
+  claim before Wires.send(pulses, length) {
+    length == timetable.pulse_length
+      and pulses.sum(pulse => pulse.limit) <= group.sum(member => member.limit)
+      and every pulse in pulses {
+        group.has(Member { line: pulse.line, limit: pulse.limit })
+          and (old @lines)[pulse.line].is_due(beat)
+      }
   }
 
   // A line only ever gets the polarity of its saved position.
@@ -128,9 +215,14 @@ fn Master.pulse_group(edit self, group: [Member], beat: Beat, minute: Moment) {
 
   hands = @memory.saved.hands
   @pulses.clear()
-  for member in group {
+  for done, member in group {
     invariant every pulse in @pulses {
       pulse.line < hands.size and pulse.polarity == dial.polarity(hands[pulse.line])
+    }
+
+    invariant every pulse in @pulses { @lines[pulse.line].is_due(beat) }
+    invariant every earlier in group[..done] {
+      if @lines[earlier.line].is_due(beat) { @pulses.any(pulse => pulse.line == earlier.line) }
     }
 
     if not @lines[member.line].is_due(beat) { continue }
@@ -141,6 +233,12 @@ fn Master.pulse_group(edit self, group: [Member], beat: Beat, minute: Moment) {
   if @pulses.is_empty() { return }
   Wires.send(@pulses, timetable.pulse_length)
   for pulse in @pulses {
+    invariant every index, line in old @lines {
+      @lines[index] == line or (line.is_due(beat) and group.any(member => member.line == index))
+    }
+
+    prove (old @lines)[pulse.line].is_due(beat)
+    prove group.any(member => member.line == pulse.line)
     @lines[pulse.line].finish_pulse(Wires.reading(pulse.line), hands[pulse.line], minute)
   }
 }

@@ -31,6 +31,7 @@ pub fn smallest_size(lines: Size) -> Size { 2 * slot_size(lines) }
 // Finds the newest record. If there's none, the hands are still where they were installed.
 pub fn Memory.load(size: Size, installed: [Position], now: Moment) -> Memory {
   require size >= smallest_size(installed.size)
+  claim result.saved.hands.size == installed.size
 
   var bytes = List.filled(slot_size(installed.size), u8(0))
   slots = size / bytes.size

@@ -10,6 +10,7 @@ pub type Movement {
   pull_in_time: Duration,  // how long a pulse must last to move it
   unplugged: Spans,
 }
+  claim @last_polarity == dial.polarity(@hands)
 
 // Movements differ in stiffness by their place on the line, so a pulse that's cut short can step
 // some and not others. Each is installed ready for the master's next polarity.
@@ -25,6 +26,15 @@ pub fn Movement.new(
 
 // The armature can only swing away from the side that it's on.
 fn Movement.energize(edit self, polarity: Polarity, length: Duration) {
+  // A position's pulse brings a clock that's one step short to that position, unless it's cut off
+  // too soon, and leaves one that's there already. So no repeat can make a clock step twice.
+  claim every target: Position {
+    if polarity == dial.polarity(target)
+        and (old @hands == target or dial.next(old @hands) == target) {
+      @hands == if length >= @pull_in_time { target } else { old @hands }
+    }
+  }
+
   if polarity == @last_polarity or length < @pull_in_time { return }
   @last_polarity = polarity
   @hands = (@hands + 1) % 720
