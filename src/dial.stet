@@ -24,10 +24,26 @@ pub type Plan = hurry(Size) | wait(Size)
 
 // Returns what a correct dial shows at this time.
 pub fn position_at(time: Moment) -> Position {
+  // It's the number of whole minutes since the last noon or midnight.
+  claim 1m * result <= time - time.round_down(12h) < 1m * (result + 1) or not is_in_history(time)
+
   time.micros().floor_div(60_000_000).floor_mod(minutes_per_turn)
 }
 
-pub fn next(position: Position) -> Position { (position + 1) % minutes_per_turn }
+// A Moment's arithmetic is clamped some 18,000 years from 1970. This is half of that, which covers
+// the years up to 9999.
+pub spec fn is_in_history(time: Moment) -> Bool { -(1 << 58) <= time.micros() <= 1 << 58 }
+
+pub fn next(position: Position) -> Position {
+  claim result == if position == 719 { 0 } else { position + 1 }
+
+  (position + 1) % minutes_per_turn
+}
+
+// Hands that step once a minute stay right.
+claim every time: Moment {
+  if is_in_history(time) { position_at(time + 1m) == next(position_at(time)) }
+}
 
 // Returns the polarity of the pulse that brings the hands to this position. A turn has an even
 // number of minutes, so the polarity follows from the position and needn't be saved.
@@ -82,6 +98,12 @@ pub fn plan(lag: Lag, now: Beat) -> Plan {
   hurried = last_step + max(last_step - 1, 0) / (now.per_minute - 1)
   waited = (minutes_per_turn - lag) * now.per_minute
   if hurried < waited { :hurry(hurried) } else { :wait(waited) }
+}
+
+// Whether these hands are wrong, and would be right sooner by hurrying than by waiting.
+pub spec fn should_step(hands: Position, now: Beat, minute: Moment) -> Bool {
+  behind = lag(hands, position_at(minute))
+  behind > 0 and plan(behind, now) is :hurry(_)
 }
 
 pub fn Plan.last_beat(self) -> Size {

@@ -27,8 +27,7 @@ pub fn Line.new(index: Size, load: Load) -> Line {
 // Decides whether the line steps in this beat, and returns the position to save for it.
 pub fn Line.begin_beat(edit self, hands: Position, beat: Beat, minute: Moment) -> Position {
   // A line never moves on while it's owed a pulse. Otherwise it steps exactly if hurrying is best.
-  spec behind = dial.lag(hands, dial.position_at(minute))
-  claim if not old @is_owed_pulse and behind > 0 and dial.plan(behind, beat) is :hurry(_) {
+  claim if not old @is_owed_pulse and dial.should_step(hands, beat, minute) {
     result == dial.next(hands) and @is_owed_pulse
   } else {
     result == hands and @is_owed_pulse == old @is_owed_pulse

@@ -69,6 +69,14 @@ pub fn run(settings: Settings) -> never fails PowerOff {
         and any Memory.load(_, _, _) returned found { state.memory == found })
   }
 
+  // Each beat is run after a sleep until its own start, at the timetable's rate.
+  claim before Master.run_beat(_, _, beat, minute) {
+    beat.per_minute == settings.timetable.beats_per_minute
+      and last Timer.sleep_until(start) returned _
+      and minute == start.round_down(1m)
+      and (start.micros() == timetable.start_of(beat, minute) or not dial.is_in_history(start))
+  }
+
   var master = Master {
     lines: List.filled_by(settings.loads.size, index => Line(index, settings.loads[index])),
     memory: Memory.load(settings.memory_size, settings.installed_hands, Timer.now()),
@@ -103,6 +111,8 @@ spec fn got_through(line: Int, load: Load) -> Bool {
 fn Master.run_beat(edit self, settings: Settings, beat: Beat, minute: Moment) {
   proved require @lines.size == settings.loads.size
   claim @lines.size == old @lines.size
+
+  claim if succeeds { chose_well(old self, self, beat, minute) }
 
   // No pulse is sent until the steps are saved.
   claim before Wires.send(_, _) { Master.save_steps returned _ }
@@ -149,6 +159,9 @@ fn Master.save_steps(edit self, beat: Beat, minute: Moment) {
     }
   }
 
+  // Each line steps exactly if it isn't owed a pulse, and hurrying is best.
+  claim if succeeds { chose_well(old self, self, beat, minute) }
+
   // A line that steps is due its pulse at once, and one that was due stays so.
   claim if succeeds {
     every index, line in @lines {
@@ -163,6 +176,14 @@ fn Master.save_steps(edit self, beat: Beat, minute: Moment) {
   }
 
   if @targets != @memory.saved.hands { @memory.save(@targets) }
+}
+
+spec fn chose_well(before: Master, after: Master, beat: Beat, minute: Moment) -> Bool {
+  after.lines.size == before.lines.size and every index, line in before.lines {
+    from = before.memory.saved.hands[index]
+    steps = not line.is_owed_pulse and dial.should_step(from, beat, minute)
+    after.memory.saved.hands[index] == if steps { dial.next(from) } else { from }
+  }
 }
 
 spec fn moved_safely(before: Line, from: Position, after: Line, to: Position) -> Bool {

@@ -75,8 +75,28 @@ fn pack(limits: [Milliamps], supply: Milliamps) -> List<List<Member>> {
   groups
 }
 
+// When a beat starts, in microseconds from 1970. Each minute's first beat starts with that minute.
+pub spec fn start_of(beat: Beat, minute: Moment) -> Int {
+  minute.micros() + beat.number * (60_000_000 / beat.per_minute)
+}
+
 // Returns the first beat that starts at or after this time, and when it starts.
 pub fn Timetable.next_beat(self, time: Moment) -> (Beat, Moment) {
+  claim result.0.per_minute == @beats_per_minute
+  claim if dial.is_in_history(time) {
+    time <= result.1 and result.1.micros() == start_of(result.0, result.1.round_down(1m))
+  }
+
+  // No beat is skipped.
+  claim every minute: Moment {
+    every number in 0..@beats_per_minute {
+      start = start_of(Beat { number, per_minute: @beats_per_minute }, minute)
+      if dial.is_in_history(time) and minute.micros() % 60_000_000 == 0 and start >= time.micros() {
+        start >= result.1.micros()
+      }
+    }
+  }
+
   length = 1m / @beats_per_minute
   minute = time.round_down(1m)
   number = (time - minute).round_up(length) / length
