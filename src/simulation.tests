@@ -19,9 +19,12 @@ Log is Logbook {
 
 data Outcome { station: Station, log: Log }
 
-// Runs the three lines from six o'clock. An @ in the troubles stands for the date.
-fn outcome(length: Str, troubles: Str) -> Outcome {
-  given = scenario.parse("run @ 06:00 for {length}\n{lines}\n{troubles}".replace("@", "1970-01-01"))
+// Runs the three lines from six o'clock.
+fn outcome(length: Str, troubles: Str) -> Outcome { run_from_six(length, "{lines}\n{troubles}") }
+
+// An @ in the statements stands for the date.
+fn run_from_six(length: Str, statements: Str) -> Outcome {
+  given = scenario.parse("run @ 06:00 for {length}\n{statements}".replace("@", "1970-01-01"))
   var log = Log {}
   station = with Logbook = edit log { run(given, install(given)) }
   Outcome { station, log }
@@ -179,5 +182,84 @@ test "a line that's left alone is right in the minute that its plan gave" (
     if event is :hurrying(_, _, until) | :waiting(_, _, until) {
       expect until == right_at.round_down(1m)
     }
+  }
+}
+
+// What a line does to catch up. Beats and minutes are counted from six o'clock.
+data CatchUp { hurries: Bool, right_in_minute: Int, pulsed_in_beats: List<Int> }
+
+// Races a hurried dial against a stopped one, from the beat after the repeated pulse. The winner
+// then steps once a minute, up to the last minute of the run.
+fn best_catch_up(hands: Int, rate: Int, repeat_beat: Int, last_minute: Int) -> CatchUp {
+  var beat = repeat_beat, hurried = hands, pulses: List<Int> = [repeat_beat]
+  loop {
+    beat += 1
+    right = (360 + beat / rate) % 720
+    hurried = (hurried + 1) % 720
+    pulses.push(beat)
+    if hands != right and hurried != right { continue }
+
+    if hands == right { pulses.truncate(1) }
+    for minute in beat / rate + 1..=last_minute { pulses.push(minute * rate) }
+    return CatchUp {
+      hurries: hands != right,
+      right_in_minute: beat / rate,
+      pulsed_in_beats: pulses,
+    }
+  }
+}
+
+// Reads what each line did from the log, and expects it to be right in the minute that it promised.
+fn Outcome.catch_ups(self, rate: Int) -> List<CatchUp> {
+  var news = @station.wires.map(_ => List<LineEvent>())
+  var beats = @station.wires.map(_ => List<Int>())
+  for (time, event) in @log.entries {
+    :line(index, detail) = event else continue
+    if detail is :pulsed(_, _) {
+      minute = (time - six) / 1m
+      beats[index].push(minute * rate + (time - six - 1m * minute) / (1m / rate))
+    } else {
+      news[index].push(detail)
+    }
+  }
+
+  List.filled_by(news.size, index => {
+    [:repeating(_), plan, :right(shown)] =
+      news[index] else panic("expected one plan: {news[index]}")
+    (:hurrying(_, _, until) | :waiting(_, _, until)) = plan else panic("expected a plan: {plan}")
+    promised = (until - six) / 1m
+    expect shown == (360 + promised) % 720
+    CatchUp {
+      hurries: plan is :hurrying(_, _, _),
+      right_in_minute: promised,
+      pulsed_in_beats: beats[index],
+    }
+  })
+}
+
+test "at a slow rate, each line catches up the sooner way, in the very beats that it should" {
+  set_time_limit(120s)
+
+  // The supply drives one line at a time, and one more line would lower the rate.
+  (rate, count) = each((2, 59), (3, 39), (7, 16))
+  repeat_beat = each(max(rate - 3, 0)..rate)
+
+  // Between them, the runs try every lag from 2 to 719. A lag of 1 is an ordinary step.
+  batch = each(0..718.ceil_div(count))
+  hands = List.filled_by(count, index => {
+    lag = 2 + (batch * count + index) % 718
+    (360 + (repeat_beat + 1) / rate - lag).floor_mod(720)
+  })
+
+  var statements = "supply 20mA\noutage @ 05:00 for {1h + 1m / rate * repeat_beat}"
+  for index, shown in hands {
+    statements.add("\nline l{index} 10mA a\nhands l{index} {dial.text(shown)}")
+  }
+
+  minutes = 720 / rate + 10
+  run = run_from_six("{minutes}m", statements)
+  expect run.all_show((360 + minutes) % 720)
+  for index, actual in run.catch_ups(rate) {
+    expect actual == best_catch_up(hands[index], rate, repeat_beat, minutes)
   }
 }
