@@ -11,13 +11,13 @@
 3. The pulses that are on together never draw more than the supply's limit, even into a short.
 4. A power cut, even in the middle of a save, never makes the master forget where the hands are.
 5. No part of the memory wears out long before the rest, even if saves are cut again and again. Rule 4 comes first, so the slot that holds the newest record takes no wear until another save finishes.
-6. A short, a broken wire or a missing clock that spoils a pulse is reported, and a healthy line never is.
+6. A short, a broken wire or a missing clock that spoils a whole pulse is reported, and a healthy line never is. A pulse that's cut off by an outage gives no reading and is repeated, so a fault that meets only that pulse isn't reported.
 
 ## Other rules
 - The master has a battery clock that's always right. Times have no zone and no summer time.
 - Dials have twelve hours. If hurrying and waiting would end in the same beat, the line waits.
 - The last pulse is repeated at every power-on, including the first, in a beat of its own. Plans are made in the next beat.
-- A fault during any part of a pulse counts for the whole pulse. One that meets no pulse goes unnoticed, and does no harm.
+- A fault during any part of a pulse counts for the whole pulse. One that meets no pulse goes unnoticed, and does no harm. If several meet one pulse, a break hides a short, and either hides a missing clock.
 - A fault is logged when it appears or changes, and again after an outage. It stays on the inspection list even if it clears.
 - A line whose clocks are all unplugged reads as open, so it's held and loses nothing.
 - A clock that was unplugged while others went on stays slow. Nobody resets it during a run.

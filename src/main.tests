@@ -73,6 +73,44 @@ test "a worn memory and a fault that comes back are listed for inspection" with 
   })
 }
 
+test "a short that meets only a pulse that's cut off needs no inspection" with scenarios {
+  input = """
+    run 2027-01-08 06:00 for 10m
+    supply 50mA
+    line up 12mA a b c
+    short up 2027-01-08 06:02 for 1s
+    outage 2027-01-08 06:02:00.400 for 5s
+    """
+
+  stdout = """
+    The lines are pulsed in 1 group, and can hurry at 60 steps a minute.
+
+    2027-01-08 06:00:00.000  power on
+    2027-01-08 06:00:00.000  up: repeating the + pulse for 6:00
+    2027-01-08 06:00:00.500  up: right at 6:00
+    2027-01-08 06:02:00.400  up: + pulse cut off after 364 ms
+    2027-01-08 06:02:00.400  POWER FAILED
+    2027-01-08 06:02:05.400  power on
+    2027-01-08 06:02:06.000  up: repeating the + pulse for 6:02
+    2027-01-08 06:02:06.500  up: right at 6:02
+
+    Dials at 2027-01-08 06:10:00.000:
+      up  a  6:10  right
+      up  b  6:10  right
+      up  c  6:10  right
+
+    Supply: 48 mA at most, of 50 mA.
+    Memory: 1 of 100,000 writes used on the most worn byte.
+
+    Nothing needs inspection.
+
+    """
+
+  with_tool(() => {
+    expect run_command("", input: input) == CommandResult { stdout }
+  })
+}
+
 test "a scenario that can't be read or can't work is refused" with scenarios {
   crowd = List.filled_by(60, index => "line l{index} 10mA a b\n").join("")
   with_tool(() => {

@@ -1,7 +1,8 @@
 import ./logbook { Event, LineEvent, Logbook }
+import ./current { Fault }
 import ./dial
 
-// The supply can drive `up` and `hall` together, and `down` after them.
+// The supply drives `down` first, and then `up` and `hall` together.
 const lines = """
   supply 80mA
   line up 10mA a b c d
@@ -149,10 +150,12 @@ table statement(trouble: Trouble) -> Str {
   :unplug_f   => "unplug down f"
 }
 
-fn Incident.text(self) -> Text {
-  start = "06:0{@from.0}:0{@from.1 / 1000}.{(@from.1 % 1000).zero_pad(3)}"
-  "{statement(@trouble)} @ {start} for {@length.0 * 60_000 + @length.1 + 1}ms"
+fn span_text(from: (Minute, Offset), length: (Minute, Offset)) -> Text {
+  start = "06:0{from.0}:0{from.1 / 1000}.{(from.1 % 1000).zero_pad(3)}"
+  "@ {start} for {length.0 * 60_000 + length.1 + 1}ms"
 }
+
+fn Incident.text(self) -> Text { "{statement(@trouble)} {span_text(@from, @length)}" }
 
 test "after any troubles, each dial is right unless it was unplugged and reported" (
   incidents: Incidents,
@@ -168,6 +171,101 @@ test "after any troubles, each dial is right unless it was unplugged and reporte
   expect f == 390 or (had.has(:unplug_f) and run.faults(1).has(:faulty(:missing(1), 20)))
   expect had.has(:open_hall) or run.faults(2) == []
   expect run.station.peak_current <= 80
+}
+
+table Track | coil: Int | dials: Str {
+  up        | 10        | "abcd"
+  down      | 20        | "ef"
+  hall      | 15        | "g"
+}
+
+type Place = Int where 0 <= it < 4
+type Harm = outage | short(Track) | open(Track) | unplug(Track, Place)
+data Mishap { harm: Harm, from: (Minute, Offset), length: (Minute, Offset) }
+type Mishaps = List<Mishap> where it.size <= 12
+
+fn Mishap.text(self) -> Text {
+  what = match @harm {
+    :outage => "outage"
+    :short(track) => "short {track.name}"
+    :open(track) => "open {track.name}"
+    :unplug(track, place) => "unplug {track.name} {Char(track.dials[place % track.dials.size])}"
+  }
+
+  "{what} {span_text(@from, @length)}"
+}
+
+// Returns what spoils a whole pulse that starts at this time, going by the mishaps alone.
+fn spoiler(mishaps: [Mishap], track: Track, pulse: Moment) -> Fault? {
+  harms = mishaps.filter_map(mishap => {
+    start = six + 1m * mishap.from.0 + 1ms * mishap.from.1
+    end = start + 1m * mishap.length.0 + 1ms * (mishap.length.1 + 1)
+    if start < pulse + 500ms and pulse < end { mishap.harm } else { none }
+  })
+
+  var unplugged = Set<Int>()
+  for harm in harms {
+    if harm is :unplug(on, place) and on == track { unplugged.add(place % track.dials.size) }
+  }
+
+  if harms.has(:open(track)) { return :open }
+  if harms.has(:short(track)) { return :short }
+  if unplugged.size == track.dials.size { return :open }
+  if unplugged.size > 0 { :missing(unplugged.size) } else { none }
+}
+
+// Expects each line's reports to be just the changes in what spoils its whole pulses.
+fn expect_exact_reports(mishaps: [Mishap]) {
+  run = outcome("10m", mishaps.map(mishap => mishap.text()).join("\n"))
+  for track in Track.all {
+    var expected = List<(Moment, Fault?)>()
+    var reported = List<(Moment, Fault?)>()
+    var known: Fault? = none
+    cuts = run.log.entries.filter(((_, event)) => event == :power_failed).map(((time, _)) => time)
+    for (time, event) in run.log.entries {
+      if event == :power_on { known = none }
+      if event is not :line(index, detail) or index != Int(track) { continue }
+      if detail is :faulty(fault, _) { reported.push((time, fault)) }
+      if detail is :healthy { reported.push((time, none)) }
+      if detail is :pulsed(_, _) and not cuts.any(cut => time <= cut <= time + 500ms) {
+        fault = spoiler(mishaps, track, time)
+        if fault != known { expected.push((time + 500ms, fault)) }
+        known = fault
+      }
+    }
+
+    expect reported == expected
+  }
+}
+
+test "on every line, what spoils a whole pulse is reported, and nothing else is" (
+  mishaps: Mishaps,
+) {
+  expect_exact_reports(mishaps)
+}
+
+test "a fault of one millisecond is reported just if it meets a pulse, on any line" {
+  track = each(Track.all)
+  harm = each(Harm.short(track), :open(track), :unplug(track, 1))
+  for ms in 0..1100 {
+    expect_exact_reports([Mishap { harm, from: (2, ms), length: (0, 0) }])
+  }
+}
+
+test "a fault that meets only a cut pulse isn't reported, and one that meets its repeat is" {
+  (trouble, report) = each(
+    ("short up", LineEvent.faulty(:short, 50)),
+    ("open up", :faulty(:open, 0)),
+    ("unplug up b", :faulty(:missing(1), 30)),
+  )
+
+  cut = "outage @ 06:02:00.900 for 5s"
+  brief = outcome("10m", "{cut}\n{trouble} @ 06:02 for 1s")
+  expect brief.events(0).any(((_, event)) => event is :interrupted(_, _))
+  expect brief.faults(0) == [] and brief.all_show(370)
+
+  lasting = outcome("10m", "{cut}\n{trouble} @ 06:02 for 10s")
+  expect lasting.faults(0) == [report, :healthy]
 }
 
 test "a line that's left alone is right in the minute that its plan gave" (
