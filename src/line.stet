@@ -13,13 +13,13 @@ pub type Line {
   // Whether the pulse for the saved position may not have reached the clocks. After an outage
   // there's no telling, and so the pulse is repeated: only clocks that missed it will step.
   pub readonly is_owed_pulse: Bool,
-  fault: Fault? = none,
+  pub readonly fault: Fault? = none,  // what its last whole pulse showed
   pace: Pace = :unknown,
 }
   claim @is_owed_pulse or @fault is not some(:short | :open)
 
 pub fn Line.new(index: Size, load: Load) -> Line {
-  claim result.is_owed_pulse
+  claim result.is_owed_pulse and result.fault is none
 
   Line { index, load, is_owed_pulse: true }
 }
@@ -32,6 +32,10 @@ pub fn Line.begin_beat(edit self, hands: Position, beat: Beat, minute: Moment) -
   } else {
     result == hands and @is_owed_pulse == old @is_owed_pulse
   }
+
+  // Only a pulse's current can find a fault, or clear one.
+  claim @fault == old @fault
+  claim before Logbook.note(_, event) { event is not :line(_, :faulty(_, _) | :healthy) }
 
   if @is_owed_pulse {
     if @fault is none { @note(:repeating(hands)) }
@@ -73,6 +77,18 @@ pub fn Line.is_due(self, beat: Beat) -> Bool {
 pub fn Line.finish_pulse(edit self, reading: Milliamps, hands: Position, minute: Moment) {
   // A pulse that met a short or a break is still owed.
   claim @is_owed_pulse == (@load.diagnose(reading) is some(:short | :open))
+
+  // A fault is logged under this line when it appears or changes, and a healthy pulse logs none.
+  claim @fault == @load.diagnose(reading) and @index == old @index and @load == old @load
+  claim if @fault is some(found) and @fault != old @fault {
+    Logbook.note(event: :line(@index, :faulty(found, reading))) called
+  }
+
+  claim before Logbook.note(_, event) {
+    if event is :line(index, :faulty(found, _)) {
+      index == old @index and (old @load).diagnose(reading) == found
+    }
+  }
 
   fault = @load.diagnose(reading)
   if fault != @fault {

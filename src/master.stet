@@ -47,6 +47,9 @@ type Master {
   pulses: List<Pulse>,
 }
   claim @targets.size == @lines.size and @memory.saved.hands.size == @lines.size
+  claim every index, line in @lines { line.index == index }
+
+spec fn Master.loads(self) -> [Load] { @lines.map(line => line.load) }
 
 // Runs from when the power comes on until it fails.
 pub fn run(settings: Settings) -> never fails PowerOff {
@@ -107,10 +110,17 @@ spec fn got_through(line: Int, load: Load) -> Bool {
     }
 }
 
+// Whether the line's fault, or its lack of one, is what a reading of that line showed.
+spec fn was_checked(index: Int, line: Line) -> Bool {
+  any Wires.reading(asked) returned drawn {
+    asked == index and line.fault == line.load.diagnose(drawn)
+  }
+}
+
 // Saves the beat's steps, and then pulses the lines a group at a time.
 fn Master.run_beat(edit self, settings: Settings, beat: Beat, minute: Moment) {
-  proved require @lines.size == settings.loads.size
-  claim @lines.size == old @lines.size
+  proved require @loads() == settings.loads
+  claim @loads() == settings.loads
 
   claim if succeeds { chose_well(old self, self, beat, minute) }
 
@@ -130,7 +140,7 @@ fn Master.run_beat(edit self, settings: Settings, beat: Beat, minute: Moment) {
   spec planned = @lines
   spec saved = @memory
   for done, group in settings.timetable.groups {
-    invariant @lines.size == planned.size and @memory == saved
+    invariant @loads() == settings.loads and @memory == saved
     invariant every index, line in planned {
       if timetable.places(settings.timetable.groups[..done], index) == 0 {
         @lines[index] == line
@@ -145,7 +155,7 @@ fn Master.run_beat(edit self, settings: Settings, beat: Beat, minute: Moment) {
 
 // One record covers all the lines that step in this beat.
 fn Master.save_steps(edit self, beat: Beat, minute: Moment) {
-  claim @lines.size == old @lines.size
+  claim @loads() == (old self).loads()
 
   // A saved position only moves by one step, once its last pulse has got through.
   claim if succeeds {
@@ -196,7 +206,7 @@ spec fn moved_safely(before: Line, from: Position, after: Line, to: Position) ->
 
 fn Master.pulse_group(edit self, group: [Member], beat: Beat, minute: Moment) {
   proved require every member in group { member.line < @lines.size }
-  claim @lines.size == old @lines.size and @memory == old @memory
+  claim @loads() == (old self).loads() and @memory == old @memory
 
   // Every line in the group that's due is sent a pulse, and the other lines are left as they are.
   claim if succeeds {
@@ -214,6 +224,11 @@ fn Master.pulse_group(edit self, group: [Member], beat: Beat, minute: Moment) {
   claim before Wires.reading(line) { was_pulsed(line) }
   claim every index, line in old @lines {
     if line.is_owed_pulse and not @lines[index].is_owed_pulse { got_through(index, line.load) }
+  }
+
+  // Each line that's pulsed is judged by its own current.
+  claim if succeeds {
+    every index, line in @lines { not was_pulsed(index) or was_checked(index, line) }
   }
 
   // The pulses go out together, for the full length, to lines that are due, with their own limits.
@@ -253,7 +268,8 @@ fn Master.pulse_group(edit self, group: [Member], beat: Beat, minute: Moment) {
 
   if @pulses.is_empty() { return }
   Wires.send(@pulses, timetable.pulse_length)
-  for pulse in @pulses {
+  for done, pulse in @pulses {
+    invariant every earlier in @pulses[..done] { was_checked(earlier.line, @lines[earlier.line]) }
     invariant every index, line in old @lines {
       @lines[index] == line or (line.is_due(beat) and group.any(member => member.line == index))
     }

@@ -20,6 +20,16 @@ pub fn Report.new(wires: [Wire], shows_pulses: Bool) -> Report {
 
 pub Report is Logbook {
   fn note(edit self, moment: Moment, event: Event) {
+    // A fault in the log goes on its line's inspection list, and nothing else does or comes off.
+    claim @lines.size == old @lines.size
+    claim every index, line in old @lines {
+      every fault: Fault {
+        @lines[index].findings.has(fault)
+          == (line.findings.has(fault)
+            or (event is :line(at, :faulty(found, _)) and at == index and found == fault))
+      }
+    }
+
     if event is :line(_, :pulsed(_, _)) and not @shows_pulses { return }
     Console.print("{timestamp(moment)}  {@describe(event)}")
 
