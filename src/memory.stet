@@ -4,6 +4,8 @@
 // A save makes the tags differ, writes the record, and makes them match again. So a tag is only
 // written while the record between the tags is whole, and it doesn't matter what a power cut leaves
 // in that byte. Unlike a checksum, this can't pass a torn record by chance.
+part memory_contents
+
 import random
 import ./dial { Position }
 import ./hardware { Eeprom }
@@ -33,6 +35,13 @@ pub fn Memory.load(size: Size, installed: [Position], now: Moment) -> Memory {
   require size >= smallest_size(installed.size)
   claim result.saved.hands.size == installed.size
 
+  // The ring fills the memory, and whatever is in it, no whole record is newer than the one found.
+  claim result.slots == size / slot_size(installed.size)
+  claim result.buffer.size == record.size(installed.size)
+  claim every cells: List<u8> {
+    if eeprom_holds(cells) { result.has_newest_of(cells, installed) }
+  }
+
   var bytes = List.filled(slot_size(installed.size), u8(0))
   slots = size / bytes.size
   var saved = Record { sequence: 0, hands: installed }, newest_slot = slots - 1
@@ -40,11 +49,31 @@ pub fn Memory.load(size: Size, installed: [Position], now: Moment) -> Memory {
 
   // Going backward meets newer records first, so that few have to be decoded.
   for slot in reverse 0..slots {
+    invariant bytes.size == slot_size(installed.size) and saved.hands.size == installed.size
+    invariant saved.sequence > 0 or saved.hands == installed
+    invariant every cells: List<u8> {
+      if eeprom_holds(cells) and saved.sequence > 0 {
+        has_record(slot_in(cells, newest_slot, installed.size), saved)
+      }
+    }
+
+    invariant every cells: List<u8> {
+      if eeprom_holds(cells) {
+        every seen in slot..slots {
+          not has_later_record(slot_in(cells, seen, installed.size), saved.sequence, installed.size)
+        }
+      }
+    }
+
     Eeprom.read(slot * bytes.size, edit bytes)
+    prove every cells: List<u8> {
+      if eeprom_holds(cells) { slot_in(cells, slot, installed.size) == bytes }
+    }
+
     body = bytes[1..bytes.size - 1]
-    is_whole = bytes[0] == bytes[bytes.size - 1]
-    if not is_whole { has_torn_slot = true }
-    if not is_whole or record.read_sequence(body) <= saved.sequence { continue }
+    is_torn = bytes[0] != bytes[bytes.size - 1]
+    if is_torn { has_torn_slot = true }
+    if is_torn or record.read_sequence(body) <= saved.sequence { continue }
     saved = record.decode(body, installed.size) else continue
     newest_slot = slot
   }

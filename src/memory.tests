@@ -4,7 +4,13 @@ import ./hardware { PowerOff }
 // The power fails after this many whole writes, and leaves `garbage` in the next byte.
 data Cut { writes: Int, garbage: u8 }
 
-type Bench { chip: Chip, cut: Cut? = none, now: Moment = Moment.epoch(), interval: Duration = 1m }
+type Bench {
+  chip: Chip,
+  cut: Cut? = none,
+  now: Moment = Moment.epoch(),
+  interval: Duration = 1m,
+  installed: List<Position> = installed,
+}
 
 Bench is Eeprom {
   fn read(self, address: Size, edit bytes: [u8]) { @chip.read(address, edit bytes) }
@@ -25,20 +31,19 @@ Bench is Eeprom {
 
 const installed: List<Position> = [100, 200]
 
-fn Bench.load(edit self) -> List<Position> {
-  size = @chip.bytes.size
-  now = @now
-  with Eeprom = edit self { Memory.load(size, installed, now).saved.hands }
+fn Bench.load(edit self) -> List<Position> { @restart().saved.hands }
+
+fn Bench.restart(edit self) -> Memory {
+  @now += @interval
+  (size, hands, now) = (@chip.bytes.size, copy @installed, @now)
+  with Eeprom = edit self { Memory.load(size, hands, now) }
 }
 
 // Starts a master's memory, saves once, and returns whether the save finished.
 fn Bench.save(edit self, hands: [Position], cut: Cut? = none) -> Bool {
-  size = @chip.bytes.size
+  var memory = @restart()
   @cut = cut
-  @now += @interval
-  now = @now
   with Eeprom = edit self {
-    var memory = Memory.load(size, installed, now)
     memory.save(hands) catch _ { return false }
   }
 
@@ -79,6 +84,45 @@ test "a second cut can't make half a record count" {
     var bench = copy before
     expect not bench.save([3, 3], Cut { writes: 0, garbage: u8(garbage) })
     expect bench.load() == [2, 2]
+  }
+}
+
+// Cuts the next save at each of its bytes in turn, and then finishes it after a restart.
+fn Bench.expect_to_survive_cuts(self, old_hands: [Position], new_hands: [Position]) {
+  for writes in 0..slot_size(new_hands.size) {
+    var bench = copy self
+    finished = bench.save(new_hands, Cut { writes, garbage: 77 })
+    expect bench.load() == new_hands or (not finished and bench.load() == old_hands)
+    expect bench.save(new_hands) and bench.load() == new_hands
+  }
+}
+
+// Returns positions that differ from line to line, and from one save to the next.
+fn hands_at(save: Int, lines: Size) -> List<Position> {
+  List.filled_by(lines, line => Position((save * 7 + line * 101) % 720))
+}
+
+test "in the largest memory, a cut save loses nothing, in the first lap or a later one" {
+  set_time_limit(120s)
+  lines = each(1, 2, 40)
+  var bench = Bench { chip: Chip(65_536, 1000), installed: hands_at(0, lines) }
+  var memory = bench.restart()
+  slots = 65_536 / slot_size(lines)
+  for saves in 1..=2 * slots + 1 {
+    with Eeprom = edit bench { memory.save(hands_at(saves, lines)) }
+    if [1, 255, 256, slots / 2, slots - 1, slots, slots + 1, 2 * slots].has(saves) {
+      bench.expect_to_survive_cuts(hands_at(saves, lines), hands_at(saves + 1, lines))
+    }
+  }
+}
+
+test "a cut save loses nothing where its sequence number carries into another byte" {
+  var bench = Bench { chip: Chip(100, 1000) }
+  var memory = bench.restart()
+  memory.saved.sequence = (1 << each(8, 16, 24, 32)) - 12
+  for saves in 1..=22 {
+    with Eeprom = edit bench { memory.save(hands_at(saves, 2)) }
+    bench.expect_to_survive_cuts(hands_at(saves, 2), hands_at(saves + 1, 2))
   }
 }
 

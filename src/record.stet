@@ -36,7 +36,12 @@ pub fn decode(bytes: [u8], lines: Size) -> Record? {
   Record { sequence: read_sequence(bytes), hands }
 }
 
-spec fn holds(bytes: [u8], record: Record) -> Bool {
+// Whether these bytes are a record at all.
+pub spec fn is_valid(bytes: [u8], lines: Size) -> Bool {
+  bytes.size == size(lines) and every line in 0..lines { read_position(bytes, line) < 720 }
+}
+
+pub spec fn holds(bytes: [u8], record: Record) -> Bool {
   bytes.size == size(record.hands.size)
     and read_sequence(bytes) == record.sequence
     and every line, position in record.hands { read_position(bytes, line) == position }
