@@ -4,7 +4,7 @@
 import cli
 import io
 import system
-import ./hardware { Wires }
+import ./hardware { Eeprom, Wires }
 import ./line
 import ./logbook { Logbook }
 import ./master { MemoryTooSmall, Settings }
@@ -23,6 +23,11 @@ claim never uses line.Line.begin_beat except [master.Master.save_steps]
 
 // Every save goes through the function whose claim says how a position may move.
 claim never uses memory.Memory.save except [master.Master.save_steps]
+
+// The EEPROM is only written by the steps whose claims say what a cut can leave.
+claim never uses Eeprom.write except [memory.write_byte]
+claim never uses memory.write_byte except [memory.write_slot]
+claim never uses memory.write_slot except [memory.Memory.save]
 
 // Drives a station's simulated clocks through the outages and faults in a scenario.
 data Options {

@@ -98,6 +98,7 @@ fn scatter(slots: Size, now: Moment) -> Size {
 // Saves the positions in the next slot that will take them.
 pub fn Memory.save(edit self, hands: [Position]) {
   claim if succeeds { @saved.hands == hands } else { @saved == old @saved }
+  claim @slots == old @slots and (succeeds or @newest_slot == old @newest_slot)
 
   // The newest record is never written over.
   claim before Eeprom.write(address, _) {
@@ -105,10 +106,44 @@ pub fn Memory.save(edit self, hands: [Position]) {
     address < start or address >= start + old @buffer.size + 2
   }
 
+  // What's written is the next record, in one of the other slots. A save succeeds once it's whole.
+  claim before write_slot(_, body) {
+    any next: Record {
+      next.sequence == old @saved.sequence + 1 and next.hands == hands and record.holds(body, next)
+    }
+  }
+
+  claim before write_slot(start, _) {
+    slot = start / slot_size(hands.size)
+    start == slot * slot_size(hands.size) and slot < old @slots and slot != old @newest_slot
+  }
+
+  claim if succeeds {
+    @saved.sequence == old @saved.sequence + 1
+      and last write_slot(start, _) returned true
+      and start == @newest_slot * slot_size(hands.size)
+  }
+
+  // The memory is only worn out once every other slot has been tried.
+  claim if fails WornOut(_) {
+    every slot in 0..@slots {
+      slot == @newest_slot or write_slot(slot * slot_size(hands.size)) returned false
+    }
+  }
+
   next = Record { sequence: Sequence(@saved.sequence + 1), hands }
   next.encode(edit @buffer)
+  prove @buffer.size + 2 == slot_size(hands.size)
   for distance in 0..@slots {
+    invariant every tried in 0..@slots {
+      is_done =
+        @next_slot <= tried < @next_slot + distance or tried + @slots < @next_slot + distance
+      not is_done or tried == @newest_slot or write_slot(tried * (@buffer.size + 2)) returned false
+    }
+
     slot = (@next_slot + distance) % @slots
+    prove slot == @next_slot + distance or slot + @slots == @next_slot + distance
+    prove slot * (@buffer.size + 2) == slot * slot_size(hands.size)
     if slot != @newest_slot and write_slot(slot * (@buffer.size + 2), @buffer) {
       @saved = next
       @newest_slot = slot
@@ -124,31 +159,73 @@ pub fn Memory.save(edit self, hands: [Position]) {
 fn write_slot(start: Size, body: [u8]) -> Bool {
   claim before Eeprom.write(address, _) { start <= address < start + body.size + 2 }
 
+  // Wherever it stops, and whatever a cut leaves in a byte, half a record never counts.
+  claim every before: List<u8> {
+    every after: List<u8> {
+      if slot_went(before, after, start, body.size + 2) {
+        if succeeds and result {
+          is_whole(after) and body_of(after) == body
+        } else {
+          after == before or not is_whole(after) or (fails and body_of(after) == body)
+        }
+      }
+    }
+  }
+
+  // `slot_went` takes it that the tags are read first, and that no byte is written twice.
+  claim before read_tags(_, _) { write_byte never called }
+  claim before write_byte(address, _) { write_byte(address) never called }
+
   last = start + 1 + body.size
-  var tag = read_byte(start)
+  (first_tag, last_tag) = read_tags(start, last)
+  var tag = first_tag
 
   // Tags that already differ may have half a record between them. Writing the first one again
   // could make them match, if the power failed just then.
-  if tag == read_byte(last) {
+  if tag == last_tag {
     tag = tag +% 1
     if not write_byte(start, tag) { return false }
   }
 
   for offset, byte in body {
+    invariant every earlier in 0..offset {
+      write_byte(start + 1 + earlier, body[earlier]) returned true
+    }
+
+    invariant every later in start + 1 + offset..=last { write_byte(later) never called }
+    invariant first_tag == last_tag or write_byte(start) never called
+    invariant first_tag != last_tag or write_byte(start, tag) returned true
+
     if not write_byte(start + 1 + offset, byte) { return false }
   }
 
   write_byte(last, tag)
 }
 
+fn read_tags(first: Size, last: Size) -> (u8, u8) {
+  claim any read_byte(at) returned tag { at == first and tag == result.0 }
+  claim any read_byte(at) returned tag { at == last and tag == result.1 }
+
+  (read_byte(first), read_byte(last))
+}
+
 // Returns whether the byte reads back. It spends no wear on one that's already right.
 fn write_byte(address: Size, byte: u8) -> Bool {
+  claim before Eeprom.write(at, _) { at == address }
+  claim if succeeds {
+    last read_byte(at) returned found and at == address and result == (found == byte)
+  }
+
+  claim after Eeprom.write(_, _) returned _ { read_byte(address) called }
+
   if read_byte(address) == byte { return true }
   Eeprom.write(address, byte)
   read_byte(address) == byte
 }
 
 fn read_byte(address: Size) -> u8 {
+  claim any Eeprom.read(at, bytes) returned _ { at == address and bytes == [result] }
+
   var byte = [u8(0)]
   Eeprom.read(address, edit byte)
   byte[0]
