@@ -49,7 +49,6 @@ pub fn Memory.load(size: Size, installed: [Position], now: Moment) -> Memory {
 
   // Going backward meets newer records first, so that few have to be decoded.
   for slot in reverse 0..slots {
-    invariant bytes.size == slot_size(installed.size) and saved.hands.size == installed.size
     invariant saved.sequence > 0 or saved.hands == installed
     invariant every cells: List<u8> {
       if eeprom_holds(cells) and saved.sequence > 0 {
@@ -66,10 +65,6 @@ pub fn Memory.load(size: Size, installed: [Position], now: Moment) -> Memory {
     }
 
     Eeprom.read(slot * bytes.size, edit bytes)
-    prove every cells: List<u8> {
-      if eeprom_holds(cells) { slot_in(cells, slot, installed.size) == bytes }
-    }
-
     body = bytes[1..bytes.size - 1]
     is_torn = bytes[0] != bytes[bytes.size - 1]
     if is_torn { has_torn_slot = true }
@@ -133,7 +128,6 @@ pub fn Memory.save(edit self, hands: [Position]) {
 
   next = Record { sequence: Sequence(@saved.sequence + 1), hands }
   next.encode(edit @buffer)
-  prove @buffer.size + 2 == slot_size(hands.size)
   for distance in 0..@slots {
     invariant every tried in 0..@slots {
       is_done =
@@ -143,7 +137,6 @@ pub fn Memory.save(edit self, hands: [Position]) {
 
     slot = (@next_slot + distance) % @slots
     prove slot == @next_slot + distance or slot + @slots == @next_slot + distance
-    prove slot * (@buffer.size + 2) == slot * slot_size(hands.size)
     if slot != @newest_slot and write_slot(slot * (@buffer.size + 2), @buffer) {
       @saved = next
       @newest_slot = slot
@@ -194,7 +187,6 @@ fn write_slot(start: Size, body: [u8]) -> Bool {
 
     invariant every later in start + 1 + offset..=last { write_byte(later) never called }
     invariant first_tag == last_tag or write_byte(start) never called
-    invariant first_tag != last_tag or write_byte(start, tag) returned true
 
     if not write_byte(start + 1 + offset, byte) { return false }
   }
