@@ -152,6 +152,9 @@ pub fn Memory.save(edit self, hands: [Position]) {
 fn write_slot(start: Size, body: [u8]) -> Bool {
   claim before Eeprom.write(address, _) { start <= address < start + body.size + 2 }
 
+  // A slot is only given up when one of its bytes doesn't read back.
+  claim if succeeds and not result { write_byte returned false }
+
   // Wherever it stops, and whatever a cut leaves in a byte, half a record never counts.
   claim every before: List<u8> {
     every after: List<u8> {
