@@ -69,7 +69,11 @@ pub fn run(settings: Settings) -> never fails PowerOff {
   claim before Master.run_beat(state, _, _, _) {
     Master.run_beat called
       or (state.lines.all(line => line.is_owed_pulse)
-        and any Memory.load(_, _, _) returned found { state.memory == found })
+        and any Memory.load(size, installed, _) returned found {
+          size == settings.memory_size
+            and installed == settings.installed_hands
+            and state.memory == found
+        })
   }
 
   // Each beat is run after a sleep until its own start, at the timetable's rate.
@@ -122,6 +126,7 @@ fn Master.run_beat(edit self, settings: Settings, beat: Beat, minute: Moment) {
   proved require @loads() == settings.loads
   claim @loads() == settings.loads
 
+  // The steps are the ones that the lines' plans call for.
   claim if succeeds { chose_well(old self, self, beat, minute) }
 
   // No pulse is sent until the steps are saved.
