@@ -32,19 +32,34 @@ A scenario has one statement on each line, and `#` starts a comment. It needs `r
 The master is src/master.stet and what it imports, and reaches its devices through src/hardware.stet. src/station.stet simulates them.
 
 ## What's proved, and what's tested
-Proved:
-- The current limits of the pulses that are on together never add up to more than the supply that the master was given.
-- Every pulse has the polarity of its line's saved position, and each position has the opposite polarity to the one before.
-- A saved position moves one step at a time, and never while its line is owed a pulse. A line is owed one after a restart, after a step is saved, and after a pulse that read as a short or an open line.
-- A line that isn't owed a pulse steps exactly when the plan is to hurry. The plan names the first beat in which either hurrying or waiting would be right, and chooses a way that is. Telling the right time, and keeping to those beats, are only tested.
-- A reading within half a coil's current of a full line, an empty one or one with clocks missing is diagnosed as that, and one at the driver's limit as a short.
-- A record's bytes read back as they were written, and a save never writes in the slot that it holds to be the newest. Finding that slot after an outage is only tested.
+The numbers are those of the rules in NOTES.md. The proofs cover the master one start, beat or save at a time. That a whole run keeps the rules, from one outage to the next, is only tested.
 
-Tested:
-- No clock gains or loses, with a cut in every millisecond of a beat, and under generated mixes of outages and faults.
-- A save that's cut at any byte, leaving any value there, gives the old positions or the new. Wear is even, and worn bytes lose nothing.
-- Faults reach the log and the inspection list. Reading scenarios and printing are only tested too.
+**1. No clock gains or loses a step.**
+- Proved: after a restart every line is owed a pulse. A saved position moves one step at a time, never while its line is owed a pulse, and is saved before any of that beat's pulses. Unless the power or the memory fails, a line that steps is pulsed in the same beat, and so is one that's owed a pulse, though a shorted or open line waits for a minute's first beat. A line stops being owed only when its own pulse ran to its end, and read as neither a short nor an open line.
+- Proved: every pulse has the polarity of its line's saved position, which is the opposite of the position before. Such a pulse leaves a simulated clock that's there already, and brings one that's a step short there if it lasts long enough.
+- Tested: the dials end up right, with a cut in every millisecond of a beat, and under generated mixes of outages and faults.
 
-Checked at run time: the simulated supply stops the program if the current that's really drawn goes over its limit.
+**2. A line hurries or waits, whichever is sooner.**
+- Proved: the plan names the first beat in which either way would be right, and chooses a way that is. In each beat, a line that isn't owed a pulse steps exactly when its plan is to hurry. The right time is the minutes since noon or midnight, and the next beat is the first that starts at or after the given time.
+- Tested: a beat's save and pulses end in time, the master sleeps through no beat that a line needs, and the log promises the right minute. Whole runs at 2, 3 and 7 beats a minute match a race between a hurried dial and a stopped one, pulse for pulse, for every lag from 2 to 719.
+
+**3. The supply is never overloaded.**
+- Proved: each line of the scenario is in exactly one group, and each of its pulses has the limit for its own clocks. The limits of the pulses that are on together never add up to more than the supply, and a simulated line never draws more than that limit.
+- Checked at run time: the simulated supply stops the program if the current that's really drawn goes over its limit.
+
+**4. A cut never loses the positions.**
+- Proved: whatever the EEPROM holds, a restart finds a whole record with the highest sequence number, or else the installed positions. A record's bytes read back as they were written.
+- Proved, in three parts: a save writes only the next record, and never in the newest slot. Wherever it's cut, a slot is left as it was, torn, or with that whole record. From such slots, a restart finds the old positions or the new. This assumes that a byte changes only when it's written, and that a read is true. The three aren't joined into one claim about a save and the restart after it.
+- Tested: a save and the restart after it, with cuts at any byte that leave any value, series of cuts and worn bytes, and rings of up to 65,536 bytes.
+
+**5. The memory wears evenly.**
+- Proved: a save calls the memory worn out only when every slot but the newest has had a byte that didn't read back.
+- Tested: wear is exactly even when saves finish. When they're cut again and again, it's even by chance: in the tests, by the time that a byte has had its 1,000 writes, every slot has had 800, unless it held the newest record throughout. A slot that's worn out passes its share of the cut saves to the next.
+
+**6. Faults are reported, and healthy lines aren't.**
+- Proved: a reading within half a coil's current of a full line, an empty one or one with clocks missing is diagnosed as that, and one at the driver's limit as a short. Each whole pulse is judged by its own line's reading. A fault that it shows is logged under that line if it's new or changed, and it logs no other. A fault in the log is kept among that line's findings, which nothing else in the log changes.
+- Tested: on every line, the reports are exactly the faults that met a whole pulse, for generated mixes and for a fault in each millisecond of a beat. One that meets only a cut pulse isn't reported.
+
+Only tested: reading scenarios, telling the master where the hands were installed, the simulated station's timing and readings, printing the log and the inspection list, and that a station which can work is accepted.
 
 Ten years of 8 lines and 40 dials, with 100,000 outages, take about 4 seconds.
