@@ -133,6 +133,26 @@ test "an outage in every save for five hours doesn't wear out one part of the me
   expect run.station.chip.worst_wear() <= 33
 }
 
+test "a line that loses a beat to a slow save gives a new time" {
+  // The cut sends the ring on from elsewhere, and it later has to pass the slots that it used
+  // first.
+  crowd = List.filled_by(59, index => "line l{index} 10mA a").join("\n")
+  troubles = "hands l0 1:00\noutage @ 07:40:00.002 for 1s"
+  run = run_from_six("6h", "supply 20mA\nmemory 65536 bytes 1 writes\n{crowd}\n{troubles}")
+  news = run.events(0).map(((_, event)) => event).filter(event => event is not :pulsed(_, _))
+  expect news.last() == :right(662)
+  expect news[news.size - 2] is :hurrying(_, _, until) and until == six + 5h + 2m
+}
+
+test "a step that a slow save puts off until the next minute isn't called right" {
+  // Most slots are worn by then, and the save at 00:00:57 takes ten seconds to pass over them.
+  troubles = "memory 65536 bytes 1 writes\noutage 1970-01-06 00:00:00.002 for 55s"
+  run = run_from_six("115h", "supply 20mA\nline up 10mA a\n{troubles}")
+  (time, event) = run.events(0).last_where(((_, event)) => event is :right(_))
+    else panic("the line was never right")
+  expect time.round_down(1m) == six + 114h + 1m and event == :right(1)
+}
+
 // Troubles crowd into the first seconds of a few minutes, where the saves and the pulses are.
 type Minute = Int where 0 <= it < 4
 type Offset = Int where 0 <= it < 2400
