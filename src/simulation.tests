@@ -1,6 +1,7 @@
 import ./logbook { Event, LineEvent, Logbook }
-import ./current { Fault }
+import ./current { Fault, Milliamps }
 import ./dial
+import ./hardware { Pulse }
 
 // The supply drives `down` first, and then `up` and `hall` together.
 const lines = """
@@ -380,4 +381,76 @@ test "at a slow rate, each line catches up the sooner way, in the very beats tha
   for index, actual in run.catch_ups(rate) {
     expect actual == best_catch_up(hands[index], rate, repeat_beat, minutes)
   }
+}
+
+// A station whose EEPROM stalls before its first writes, so that a save can take any time at all.
+data Sluggish { station: Station, stalls: List<Duration> }
+
+Sluggish is Eeprom {
+  fn read(self, address: Size, edit bytes: [u8]) { @station.chip.read(address, edit bytes) }
+
+  fn write(edit self, address: Size, byte: u8) fails PowerOff {
+    if @stalls.pop() is some(stall) { @sleep_until(@now() + stall) }
+    with Eeprom = edit @station { Eeprom.write(address, byte) }
+  }
+}
+
+Sluggish is Timer {
+  fn now(self) -> Moment {
+    with Timer = copy @station { Timer.now() }
+  }
+
+  fn sleep_until(edit self, time: Moment) fails PowerOff {
+    with Timer = edit @station { Timer.sleep_until(time) }
+  }
+}
+
+Sluggish is Wires {
+  fn send(edit self, pulses: [Pulse], length: Duration) fails PowerOff {
+    with Wires = edit @station { Wires.send(pulses, length) }
+  }
+
+  fn reading(self, line: Size) -> Milliamps {
+    with Wires = copy @station { Wires.reading(line) }
+  }
+}
+
+// Expects a line to be called right only when it is, and in the minute that it last promised.
+fn Outcome.expect_true_log(self, line: Int) {
+  var promised: Moment? = none
+  for (time, event) in @events(line) {
+    if event is :hurrying(_, _, until) | :waiting(_, _, until) { promised = until }
+    :right(shown) = event else continue
+
+    // It's said at the start of a beat or at the end of a pulse, which may span two minutes.
+    expect [time, time - 500ms].any(moment => {
+      shown == dial.position_at(moment) and (promised is none or promised == moment.round_down(1m))
+    })
+
+    promised = none
+  }
+
+  expect promised is none
+}
+
+type MinutesFast = Int where -12 <= it <= 12
+type Stalls = List<u16> where it.size <= 40
+
+test "however long saves take, the log is true and the dials end up right" (
+  up: MinutesFast,
+  down: MinutesFast,
+  stall_ms: Stalls,
+) {
+  hands = "hands up {dial.text(360 + up)}\nhands down {dial.text(360 + down)}"
+  given = scenario.parse("run 1970-01-01 06:00 for 1h\n{lines}\n{hands}")
+  var slow = Sluggish { station: Station(given), stalls: stall_ms.map(ms => 1ms * Int(ms)) }
+  var log = Log {}
+  with Logbook = edit log {
+    expect slow.station.wait_for_power()
+    with Timer, Eeprom, Wires = edit slow { expect master.run(install(given)) fails PowerOff {} }
+  }
+
+  run = Outcome { station: slow.station, log }
+  for line in 0..3 { run.expect_true_log(line) }
+  expect run.all_show(420)
 }
