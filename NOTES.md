@@ -16,7 +16,7 @@
 ## Other rules
 - The master has a battery clock that's always right. Times have no zone and no summer time.
 - Dials have twelve hours. If hurrying and waiting would end in the same beat, the line waits.
-- A save that has to pass over many worn slots can overrun its beat. A hurrying line then loses that beat, and may be right later than the log promised.
+- A save that has to pass over many worn slots can overrun its beat. A hurrying line then loses that beat, and the log gives a new time if it will be right in a later minute.
 - The last pulse is repeated at every power-on, including the first, in a beat of its own. Plans are made in the next beat.
 - A fault during any part of a pulse counts for the whole pulse. One that meets no pulse goes unnoticed, and does no harm. If several meet one pulse, a break hides a short, and either hides a missing clock.
 - A fault is logged when it appears or changes, and again after an outage. It stays on the inspection list even if it clears.

@@ -41,7 +41,7 @@ The numbers are those of the rules in NOTES.md. The proofs cover the master one 
 
 **2. A line hurries or waits, whichever is sooner.**
 - Proved: the plan names the first beat in which either way would be right, and chooses a way that is. In each beat, a line that isn't owed a pulse steps exactly when its plan is to hurry. The right time is the minutes since noon or midnight, and the next beat is the first that starts at or after the given time.
-- Tested: a beat's save and pulses end in time, the master sleeps through no beat that a line needs, and the log promises the right minute. Whole runs at 2, 3 and 7 beats a minute match a race between a hurried dial and a stopped one, pulse for pulse, for every lag from 2 to 719.
+- Tested: a beat's save and pulses end in time, the master sleeps through no beat that a line needs, and the log promises the right minute, or corrects itself if a slow save loses a beat. Whole runs at 2, 3 and 7 beats a minute match a race between a hurried dial and a stopped one, pulse for pulse, for every lag from 2 to 719.
 
 **3. The supply is never overloaded.**
 - Proved: each line of the scenario is in exactly one group, and each of its pulses has the limit for its own clocks. The limits of the pulses that are on together never add up to more than the supply, and a simulated line never draws more than that limit.

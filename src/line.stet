@@ -4,8 +4,9 @@ import ./dial { Beat, Position }
 import ./hardware { Timer }
 import ./logbook { LineEvent, Logbook }
 
-// The last thing that the log said about the line's time.
-type Pace = unknown | hurrying | waiting | right
+// The last thing that the log said about the line's time. A beat that's lost to a slow save can put
+// off the end of a hurry, which is then news again.
+type Pace = unknown | hurrying(until: Moment) | waiting | right
 
 pub type Line {
   pub readonly index: Size,
@@ -55,9 +56,8 @@ pub fn Line.begin_beat(edit self, hands: Position, beat: Beat, minute: Moment) -
     }
     :hurry(last) => {
       is_ordinary_step = lag == 1 and @pace == :right
-      if not is_ordinary_step {
-        @set_pace(:hurrying, :hurrying(hands, lag, minute + 1m * (last / beat.per_minute)))
-      }
+      until = minute + 1m * (last / beat.per_minute)
+      if not is_ordinary_step { @set_pace(:hurrying(until), :hurrying(hands, lag, until)) }
 
       @is_owed_pulse = true
       dial.next(hands)
@@ -73,8 +73,8 @@ pub fn Line.is_due(self, beat: Beat) -> Bool {
   @is_owed_pulse and (beat.number == 0 or not @is_stopped())
 }
 
-// Takes the current of a pulse that ran to its end.
-pub fn Line.finish_pulse(edit self, reading: Milliamps, hands: Position, minute: Moment) {
+// Takes the current of a pulse that ran to its end, and the time when it began.
+pub fn Line.finish_pulse(edit self, reading: Milliamps, hands: Position, sent: Moment) {
   // A pulse that met a short or a break is still owed.
   claim @is_owed_pulse == (@load.diagnose(reading) is some(:short | :open))
 
@@ -99,7 +99,7 @@ pub fn Line.finish_pulse(edit self, reading: Milliamps, hands: Position, minute:
   @fault = fault
   if @is_owed_pulse {
     @pace = :unknown
-  } else if hands == dial.position_at(minute) {
+  } else if hands == dial.position_at(sent) {
     @set_pace(:right, :right(hands))
   }
 }

@@ -154,7 +154,7 @@ fn Master.run_beat(edit self, settings: Settings, beat: Beat, minute: Moment) {
       }
     }
 
-    @pulse_group(group, beat, minute)
+    @pulse_group(group, beat)
   }
 }
 
@@ -209,7 +209,7 @@ spec fn moved_safely(before: Line, from: Position, after: Line, to: Position) ->
   }
 }
 
-fn Master.pulse_group(edit self, group: [Member], beat: Beat, minute: Moment) {
+fn Master.pulse_group(edit self, group: [Member], beat: Beat) {
   proved require every member in group { member.line < @lines.size }
   claim @loads() == (old self).loads() and @memory == old @memory
 
@@ -272,6 +272,7 @@ fn Master.pulse_group(edit self, group: [Member], beat: Beat, minute: Moment) {
   }
 
   if @pulses.is_empty() { return }
+  sent = Timer.now()
   Wires.send(@pulses, timetable.pulse_length)
   for done, pulse in @pulses {
     invariant every earlier in @pulses[..done] { was_checked(earlier.line, @lines[earlier.line]) }
@@ -281,7 +282,7 @@ fn Master.pulse_group(edit self, group: [Member], beat: Beat, minute: Moment) {
 
     prove (old @lines)[pulse.line].is_due(beat)
     prove group.any(member => member.line == pulse.line)
-    @lines[pulse.line].finish_pulse(Wires.reading(pulse.line), hands[pulse.line], minute)
+    @lines[pulse.line].finish_pulse(Wires.reading(pulse.line), hands[pulse.line], sent)
   }
 }
 
