@@ -134,6 +134,11 @@ test "an outage in every save for five hours doesn't wear out one part of the me
   expect run.station.chip.worst_wear() <= 33
 }
 
+test "the last beat is finished, though an outage or a short comes just after the run" {
+  run = outcome("1h", each("outage @ 07:00:00.010 for 3m", "short up @ 07:00:00.700 for 3m"))
+  expect run.all_show(420) and run.faults(0) == []
+}
+
 test "a line that loses a beat to a slow save gives a new time" {
   // The cut sends the ring on from elsewhere, and it later has to pass the slots that it used
   // first.
