@@ -270,6 +270,15 @@ test "on every line, what spoils a whole pulse is reported, and nothing else is"
   expect_exact_reports(mishaps)
 }
 
+test "what begins after the end of a run changes nothing in it" (mishaps: Mishaps, end: Offset) {
+  // The run ends in or soon after the first beat of its third minute.
+  length = "{120_000 + end}ms"
+  in_time = mishaps.filter(mishap => mishap.from <= (2, end))
+  whole = outcome(length, mishaps.map(mishap => mishap.text()).join("\n"))
+  trimmed = outcome(length, in_time.map(mishap => mishap.text()).join("\n"))
+  expect whole.log == trimmed.log and whole.dials() == trimmed.dials()
+}
+
 test "a fault of one millisecond is reported just if it meets a pulse, on any line" {
   track = each(Track.all)
   harm = each(Harm.short(track), :open(track), :unplug(track, 1))
