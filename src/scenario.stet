@@ -67,8 +67,8 @@ pub fn parse(text: Str) -> Scenario fails Invalid {
     run,
     supply,
     memory: draft.memory else MemoryRating {},
-    wires: draft.lines.map((name, line) => line.install(name, run.start)),
-    outages: Spans(draft.outages),
+    wires: draft.lines.map((name, line) => line.install(name, run)),
+    outages: troubles_of(run, draft.outages),
   }
 }
 
@@ -133,14 +133,25 @@ fn Draft.line(self, name: Str) -> edit DraftLine fails Mistake {
   @lines.get(name) else fail Mistake { message: "no line named {name} comes before this" }
 }
 
-fn DraftLine.install(self, name: Str, start: Moment) -> Wire {
-  hands = @hands else dial.position_at(start)
+fn DraftLine.install(self, name: Str, run: Span) -> Wire {
+  hands = @hands else dial.position_at(run.start)
   var clocks = List<Movement>()
   for dial_name, unplugged in @unplugged {
-    clocks.push(Movement(dial_name, clocks.size, hands, Spans(unplugged)))
+    clocks.push(Movement(dial_name, clocks.size, hands, troubles_of(run, unplugged)))
   }
 
-  Wire { name, coil: @coil, clocks, shorts: Spans(@shorts), breaks: Spans(@breaks) }
+  Wire {
+    name,
+    coil: @coil,
+    clocks,
+    shorts: troubles_of(run, @shorts),
+    breaks: troubles_of(run, @breaks),
+  }
+}
+
+// Leaves out what begins after the run, which would otherwise meet its last beat as that finishes.
+fn troubles_of(run: Span, given: [Span]) -> Spans {
+  Spans(given.filter(span => span.start <= run.end))
 }
 
 fn set_once<T>(edit setting: T?, take value: T, name: Str) {

@@ -63,7 +63,7 @@ pub Station is Timer {
 
   // The run ends only while the master is asleep, so that a beat that has begun is finished.
   fn sleep_until(edit self, time: Moment) fails PowerOff {
-    if @cut_by(min(time, @end)) is some(cut) { @cut_power(cut) }
+    if @cut_by(time) is some(cut) { @cut_power(cut) }
     if time > @end {
       @is_over = true
       fail PowerOff {}
