@@ -111,6 +111,13 @@ test "a short that meets only a pulse that's cut off needs no inspection" with s
   })
 }
 
+test "a hurry that ends after the year 9999 is given its real time" with scenarios {
+  input = "run 9999-12-31 23:58 for 1m\nsupply 20mA\nline up 10mA a\nhands up 5:00"
+  with_tool(() => {
+    expect run_command("", input: input).stdout.contains("302 min fast; hurrying until 00:05\n")
+  })
+}
+
 test "a scenario that can't be read or can't work is refused" with scenarios {
   crowd = List.filled_by(60, index => "line l{index} 10mA a b\n").join("")
   with_tool(() => {
