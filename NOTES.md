@@ -24,4 +24,4 @@
 - A clock that was unplugged while others went on stays slow. Nobody resets it during a run.
 - A dial that's wrong at the end only because of an outage shows in the table of dials, but doesn't need inspection.
 - A beat that starts by the end of the run is finished. An outage or a fault that begins after the end is ignored. Each run begins with a blank memory.
-- A current is from 1 to 1,000,000 mA, and a run has to end by the year 9999.
+- A current is from 1 to 1,000,000 mA, and a run has to end by the year 9999. The log's timestamps stop there too, even if the last beat runs over.

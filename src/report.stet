@@ -56,9 +56,9 @@ fn LineReport.describe(self, event: LineEvent) -> Text {
     :interrupted(polarity, after) => "{sign(polarity)} pulse cut off after {after.ms()} ms"
     :repeating(hands) => "repeating the {sign(dial.polarity(hands))} pulse for {dial.text(hands)}"
     :hurrying(hands, lag, until) =>
-      "shows {dial.text(hands)}, {error_text(lag)}; hurrying until {minute_text(until)}"
+      "shows {dial.text(hands)}, {error_text(lag)}; hurrying until {promise_text(until)}"
     :waiting(hands, lag, until) =>
-      "shows {dial.text(hands)}, {error_text(lag)}; waiting until {minute_text(until)}"
+      "shows {dial.text(hands)}, {error_text(lag)}; waiting until {promise_text(until)}"
     :right(hands) => "right at {dial.text(hands)}"
     :faulty(fault, drawn) => {
       action = if fault.stops_line() { "trying again each minute" } else { "driving the rest" }
@@ -138,12 +138,16 @@ table sign(polarity: Polarity) -> Str {
   :negative => "-"
 }
 
-fn minute_text(moment: Moment) -> Text {
-  clock = time.time_of_day(moment)
+fn minute_text(clock: time.TimeOfDay) -> Text {
   "{clock.hour.zero_pad(2)}:{clock.minute.zero_pad(2)}"
+}
+
+// A promise may reach past the year 9999, where `time.time_of_day` stops.
+fn promise_text(until: Moment) -> Text {
+  minute_text(time.TimeOfDay.from_ms_since_midnight(until.ms()))
 }
 
 fn timestamp(moment: Moment) -> Text {
   clock = time.time_of_day(moment)
-  "{time.date(moment)} {minute_text(moment)}:{clock.second.zero_pad(2)}.{clock.ms.zero_pad(3)}"
+  "{time.date(moment)} {minute_text(clock)}:{clock.second.zero_pad(2)}.{clock.ms.zero_pad(3)}"
 }
