@@ -4,6 +4,12 @@
 - **Should the clocks stop when the memory wears out?** They do. A master that went on without saving would come back from the next outage believing in old positions, and set every dial wrong without knowing it.
 - **Should a line go on when only some of its clocks answer?** It does, so that the other dials stay right. The current shows how many clocks are missing but not which, so the whole line is listed for inspection.
 - **May a line use the whole supply?** Not quite. It needs one coil's current to spare, or a short would look like a healthy line, so a station without that is refused.
+- **Should every restart pick a new place in the ring?** Only one that finds a half-written slot does. A cut that leaves its byte as it was leaves no trace, so a series of them wears out one byte while the rest are new, against rule 5. In the simulation one cut in 256 is like that, but on a real chip most might be. Picking at every restart would cure it, but then ordinary outages would make wear even only by chance.
+- **Should a memory with only a few slots be refused?** Two are accepted. Every cut save then lands on the same one, so 150 cuts in a row stop the clocks for good in a 100-write memory. In any ring, a worn slot also passes its share of the cut saves to the next.
+- **Should a record carry a checksum?** It has none, since a simulated byte changes only when it's written. If a real one decayed, the master could set a line wrong without knowing it.
+- **Does a clock need a rest between steps?** A simulated one doesn't. A group is pulsed as soon as those before it are done, so a hurrying line's steps can be just 0.55 s apart. A fixed place in the beat for each group would keep them a second apart, but pulse some lines later.
+- **Is a quick grouping of the lines good enough?** Each line, heaviest first, goes in the first group with room. Six lines can take 3 groups where 2 would do, and so hurry more slowly, and a station that needs nearly 60 groups may be refused though it could work. Finding the best grouping needs a search that can be very slow.
+- **Should a fault that lasts through an outage count once?** The inspection list counts it each time that it's logged, so one short that spans two outages reads "3 times". The master can't tell whether it cleared in the dark.
 
 ## Rules that must always hold
 1. No clock steps twice for one minute, or misses one, wherever the power is cut. An interrupted pulse is repeated with the same polarity.

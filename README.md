@@ -6,10 +6,10 @@ Drives lines of simulated pulse-stepped clocks through a history of outages and 
     tmp/main examples/storm.txt
     tmp/main --pulses < examples/storm.txt    # also logs every pulse and its current
 
-The first run prints [examples/storm.expected](examples/storm.expected). The exit code is 0 if all is well, 1 if something needs inspection, and 2 if the scenario can't be read or can't work.
+The first run prints [examples/storm.expected](examples/storm.expected). The exit code is 0 if all is well, 1 if something needs inspection, 2 if the scenario can't be read or can't work, and 101 if the output can't be written.
 
 ## Scenarios
-A scenario has one statement on each line, and `#` starts a comment. It needs `run`, `supply` and at least one `line`. A line has to be declared before it's named. Outages and faults may overlap, and come in any order.
+A scenario has one statement on each line, and `#` starts a comment, even in the middle of a name. It needs `run`, `supply` and at least one `line`. A line has to be declared before it's named. Outages and faults may overlap, and come in any order.
 
 | Statement | Meaning |
 |-|-|
@@ -24,7 +24,7 @@ A scenario has one statement on each line, and `#` starts a comment. It needs `r
 | `unplug up north 2027-01-08 14:00 for 7d` | One clock is off the line |
 
 ## How it works
-- **Beats.** The lines are packed into groups that the supply can drive at once. A beat has time for one save and a 500 ms pulse for each group, and a hurrying line steps once in each. There are at most 60 beats in a minute, and a station that can't fit 2 is refused.
+- **Beats.** The lines are packed into groups that the supply can drive at once, though not always the fewest. A beat has time for one save and a 500 ms pulse for each group, and a hurrying line steps once in each. There are at most 60 beats in a minute, and a station that can't fit 2 is refused.
 - **Cuts.** A position is saved before its pulse is sent, and its polarity follows from whether the minute is even. After an outage the master repeats that pulse, which moves only the clocks that missed it.
 - **Current.** A line's driver is limited to one coil more than the line should draw, and that much of the supply is set aside for it. A short or an open line is held and tried each minute, and then catches up. A line that has lost only some clocks goes on.
 - **Memory.** Records of ten bits a line go around a ring of slots. Each byte is read back, and a worn slot is passed over. If a restart finds a slot half written, the clock picks where the ring goes on, so that cut saves don't all wear the same slot.
@@ -54,12 +54,13 @@ The numbers are those of the rules in NOTES.md. The proofs cover the master one 
 
 **5. The memory wears evenly.**
 - Proved: a save calls the memory worn out only when every slot but the newest has had a byte that didn't read back.
-- Tested: wear is exactly even when saves finish. When they're cut again and again, it's even by chance: in the tests, by the time that a byte has had its 1,000 writes, every slot has had 800, unless it held the newest record throughout. A slot that's worn out passes its share of the cut saves to the next.
+- Tested: the slots wear exactly alike as long as no save is cut. When saves are cut again and again, and the cuts spoil the byte being written, wear is even by chance: in the tests, by the time that a byte has had its 1,000 writes, every slot has had 800, unless it held the newest record throughout. A slot that's worn out passes its share of the cut saves to the next.
+- Not kept: cuts that always leave their byte as it was all wear the same slot. See the open questions in NOTES.md.
 
 **6. Faults are reported, and healthy lines aren't.**
 - Proved: a reading within half a coil's current of a full line, an empty one or one with clocks missing is diagnosed as that, and one at the driver's limit as a short. Each whole pulse is judged by its own line's reading. A fault that it shows is logged under that line if it's new or changed, and it logs no other. A fault in the log is kept among that line's findings, which nothing else in the log changes.
 - Tested: on every line, the reports are exactly the faults that met a whole pulse, for generated mixes and for a fault in each millisecond of a beat. One that meets only a cut pulse isn't reported.
 
-Only tested: reading scenarios, telling the master where the hands were installed, the simulated station's timing and readings, printing the log and the inspection list, and that a station which can work is accepted.
+Only tested: reading scenarios, telling the master the memory's size and where the hands were installed, the simulated station's timing and readings, passing each pulse on to its line's clocks, printing the log and the inspection list, the exit code, and which stations are refused.
 
 Ten years of 8 lines and 40 dials, with 100,000 outages, take about 4 seconds.

@@ -2,7 +2,7 @@
 // them back to the right time.
 
 pub const minutes_per_turn = 720
-pub const max_beats_per_minute = 60  // A movement needs a second between steps.
+pub const max_beats_per_minute = 60  // A hurrying line averages a step a second at most.
 
 // Where a minute hand and an hour hand stand, in minutes past twelve.
 pub type Position = Int where 0 <= it < minutes_per_turn

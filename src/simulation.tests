@@ -120,7 +120,7 @@ test "when the memory wears out, the clocks stop where it says, even after an ou
 }
 
 test "an outage in every save for five hours doesn't wear out one part of the memory" {
-  // The power is back a second before each minute, and fails again in the first byte of its save.
+  // The power is back two seconds before each minute, and fails again in its save's first byte.
   outages = List.filled_by(300, index => {
     minute = 361 + index
     "outage @ {(minute / 60).zero_pad(2)}:{(minute % 60).zero_pad(2)}:00.002 for 57.998s"
