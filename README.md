@@ -55,7 +55,7 @@ The numbers are those of the rules in NOTES.md. The proofs cover the master one 
 **5. The memory wears evenly.**
 - Proved: a save calls the memory worn out only when every slot but the newest has had a byte that didn't read back.
 - Tested: the slots wear exactly alike as long as no save is cut. When saves are cut again and again, and the cuts spoil the byte being written, wear is even by chance: in the tests, by the time that a byte has had its 1,000 writes, every slot has had 800, unless it held the newest record throughout. A slot that's worn out passes its share of the cut saves to the next.
-- Not kept: cuts that always leave their byte as it was all wear the same slot. See the open questions in NOTES.md.
+- Not kept: cuts that always leave their byte as it was all wear the same slot. That's the rule's one exception.
 
 **6. Faults are reported, and healthy lines aren't.**
 - Proved: a reading within half a coil's current of a full line, an empty one or one with clocks missing is diagnosed as that, and one at the driver's limit as a short. Each whole pulse is judged by its own line's reading. A fault that it shows is logged under that line if it's new or changed, and it logs no other. A fault in the log is kept among that line's findings, which nothing else in the log changes.
