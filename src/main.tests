@@ -136,6 +136,47 @@ test "a scenario that can't be read or can't work is refused" with scenarios {
   })
 }
 
+test "dials with a # in their names are refused, and aren't run as one dial" with scenarios {
+  input = "run 2027-01-08 06:00 for 1h\nsupply 50mA\nline up 12mA clock#1 clock#2 clock#3 clock#4\n"
+  with_tool(() => {
+    expect run_command("", input: input)
+      == refusal("line 3: a comment's `#` needs a space before it")
+  })
+}
+
+test "a comment may start a line or follow white space, and may have a # in it" with scenarios {
+  input = """
+    #Platform clocks, see drawing#7
+    run 2027-01-08 06:00 for 1h
+    supply 50mA\t#weak
+    line up 12mA a b c # a is clock#1
+
+    """
+
+  stdout = """
+    The lines are pulsed in 1 group, and can hurry at 60 steps a minute.
+
+    2027-01-08 06:00:00.000  power on
+    2027-01-08 06:00:00.000  up: repeating the + pulse for 6:00
+    2027-01-08 06:00:00.500  up: right at 6:00
+
+    Dials at 2027-01-08 07:00:00.000:
+      up  a  7:00  right
+      up  b  7:00  right
+      up  c  7:00  right
+
+    Supply: 36 mA at most, of 50 mA.
+    Memory: 1 of 100,000 writes used on the most worn byte.
+
+    Nothing needs inspection.
+
+    """
+
+  with_tool(() => {
+    expect run_command("", input: input) == CommandResult { stdout }
+  })
+}
+
 test "a reader that goes away ends the tool with 141" with scenarios {
   with_tool(() => {
     process = start_command("storm")
