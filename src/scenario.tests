@@ -71,3 +71,42 @@ test "a scenario needs a run, a supply and a line" {
     ..,
   }
 }
+
+const stray_hash = "a comment's `#` needs a space before it"
+
+table Piece      | text: Str {
+  letter         | "a"
+  hash           | "#"
+  space          | " "
+  tab            | "\t"
+  no_break_space | "\u{a0}"
+}
+
+test "a line has every dial that's written before its comment, or is refused" (pieces: [Piece]) {
+  var written = "first"
+  for index, piece in pieces {
+    written.add(piece.text)
+    if piece is :letter | :no_break_space { written.add_int(index) }  // so that no name repeats
+  }
+
+  words = written.words().list()
+  dials = words[..words.find_where(word => word.starts_with("#")) else words.size]
+  statement = "line down 12mA {written}"
+  if dials.any(name => name.has('#')) {
+    expect complaint(statement) == "4: {stray_hash}"
+  } else {
+    expect parse(smallest + statement).wires[1].clocks.map(clock => clock.name[..]) == dials
+  }
+}
+
+test "in every kind of statement, a # that's in a word or at its end is refused" {
+  lines = every_statement.lines()
+  for index, line in lines {
+    (statement, _comment) = line.cut('#')
+    for place in 1..=statement.size {
+      if statement[place - 1] == ' ' { continue }
+      marked = every_statement.replace(line, "{line[..place]}#{line[place..]}")
+      expect parse(marked) fails Invalid { line_number: index + 1, message: stray_hash }
+    }
+  }
+}
