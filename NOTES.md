@@ -10,6 +10,7 @@
 4. A power cut, even in the middle of a save, never makes the master forget where the hands are.
 5. No part of the memory wears out long before the rest, even if saves are cut again and again. Rule 4 comes first, so the slot that holds the newest record takes no wear until another save finishes. The one exception is a series of cuts that leave no trace, which wears one slot. With 120 such cuts, a 1024-byte, 100-write memory lost under 1% of its life.
 6. A short, a broken wire or a missing clock that spoils a whole pulse is reported, and a healthy line never is. A pulse that's cut off by an outage gives no reading and is repeated, so a fault that meets only that pulse isn't reported.
+7. No dial is dropped from a scenario because its name has a `#`.
 
 ## Other rules
 - The master has a battery clock that's always right. Times have no zone and no summer time.
@@ -30,4 +31,5 @@
 - A clock that was unplugged while others went on stays slow. Nobody resets it during a run.
 - A dial that's wrong at the end only because of an outage shows in the table of dials, but doesn't need inspection.
 - A beat that starts by the end of the run is finished. An outage or a fault that begins after the end is ignored. Each run begins with a blank memory.
+- White space is ASCII's, both between words and before a comment. A no-break space is part of a name, so a `#` after one is refused.
 - A current is from 1 to 1,000,000 mA, and a run has to end by the year 9999. The log's timestamps stop there too, even if the last beat runs over.

@@ -9,7 +9,9 @@ Drives lines of simulated pulse-stepped clocks through a history of outages and 
 The first run prints [examples/storm.expected](examples/storm.expected). The exit code is 0 if all is well, 1 if something needs inspection, 2 if the scenario can't be read or can't work, and 101 if the output can't be written.
 
 ## Scenarios
-A scenario has one statement on each line, and `#` starts a comment, even in the middle of a name. It needs `run`, `supply` and at least one `line`. A line has to be declared before it's named. Outages and faults may overlap, and come in any order.
+A scenario has one statement on each line. It needs `run`, `supply` and at least one `line`. A line has to be declared before it's named. Outages and faults may overlap, and come in any order.
+
+A `#` starts a comment at the start of a line or after white space. Any other `#` outside a comment is refused, so a name can't have one.
 
 | Statement | Meaning |
 |-|-|
@@ -60,6 +62,9 @@ The numbers are those of the rules in NOTES.md. The proofs cover the master one 
 **6. Faults are reported, and healthy lines aren't.**
 - Proved: a reading within half a coil's current of a full line, an empty one or one with clocks missing is diagnosed as that, and one at the driver's limit as a short. Each whole pulse is judged by its own line's reading. A fault that it shows is logged under that line if it's new or changed, and it logs no other. A fault in the log is kept among that line's findings, which nothing else in the log changes.
 - Tested: on every line, the reports are exactly the faults that met a whole pulse, for generated mixes and for a fault in each millisecond of a beat. One that meets only a cut pulse isn't reported.
+
+**7. No dial is dropped for a `#` in its name.**
+- Tested: a line of generated names has every dial that comes before its comment, or is refused. A `#` in or just after any word of each kind of statement is refused.
 
 Only tested: reading scenarios, telling the master the memory's size and where the hands were installed, the simulated station's timing and readings, passing each pulse on to its line's clocks, printing the log and the inspection list, the exit code, and which stations are refused.
 

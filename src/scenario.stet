@@ -54,10 +54,7 @@ table Keyword | form: Str {
 pub fn parse(text: Str) -> Scenario fails Invalid {
   var draft = Draft {}
   for index, line in text.trim_prefix("\u{feff}").lines() {
-    (statement, _comment) = line.cut('#')
-    words = statement.words().list()
-    if words.is_empty() { continue }
-    draft.add(words) catch e { fail Invalid { line_number: index + 1, message: e.message } }
+    draft.add(line) catch e { fail Invalid { line_number: index + 1, message: e.message } }
   }
 
   run = draft.run else fail lacks(:run)
@@ -76,7 +73,20 @@ fn lacks(keyword: Keyword) -> Invalid {
   Invalid { line_number: none, message: "there's no `{keyword.form}`" }
 }
 
-fn Draft.add(edit self, words: [Str]) {
+// White space here is just what parts words, or a comment could begin in the middle of a name.
+fn without_comment(line: Str) -> Str {
+  (statement, comment) = line.cut('#')
+  if comment is not none and statement.bytes.last() is some(before) and not before.is_space() {
+    fail Mistake { message: "a comment's `#` needs a space before it" }
+  }
+
+  statement
+}
+
+fn Draft.add(edit self, line: Str) {
+  words = without_comment(line).words().list()
+  if words.is_empty() { return }
+
   keyword = Keyword.from_name(words[0])
     else fail expected("one of {Keyword.all.map(known => known.name).join(", ")}", words[0])
 
