@@ -184,3 +184,147 @@ test "a reader that goes away ends the tool with 141" with scenarios {
     expect process.wait_for_exit(1m) == 141
   })
 }
+
+test "a short that lasts through two outages is logged three times, and listed once"
+    with scenarios {
+  input = """
+    run 2027-01-08 06:00 for 1h
+    supply 50mA
+    line up 12mA a b c
+    short up 2027-01-08 06:02 for 30m
+    outage 2027-01-08 06:10 for 1m
+    outage 2027-01-08 06:20 for 1m
+    """
+
+  stdout = """
+    The lines are pulsed in 1 group, and can hurry at 60 steps a minute.
+
+    2027-01-08 06:00:00.000  power on
+    2027-01-08 06:00:00.000  up: repeating the + pulse for 6:00
+    2027-01-08 06:00:00.500  up: right at 6:00
+    2027-01-08 06:02:00.536  up: FAULT: short circuit (48 mA); trying again each minute
+    2027-01-08 06:10:00.000  POWER FAILED
+    2027-01-08 06:11:00.000  power on
+    2027-01-08 06:11:00.000  up: repeating the + pulse for 6:02
+    2027-01-08 06:11:00.500  up: FAULT: short circuit (48 mA); trying again each minute
+    2027-01-08 06:20:00.000  POWER FAILED
+    2027-01-08 06:21:00.000  power on
+    2027-01-08 06:21:00.000  up: repeating the + pulse for 6:02
+    2027-01-08 06:21:00.500  up: FAULT: short circuit (48 mA); trying again each minute
+    2027-01-08 06:32:00.500  up: current is normal again
+    2027-01-08 06:32:01.000  up: shows 6:02, 30 min slow; hurrying until 06:32
+    2027-01-08 06:32:30.536  up: right at 6:32
+
+    Dials at 2027-01-08 07:00:00.000:
+      up  a  7:00  right
+      up  b  7:00  right
+      up  c  7:00  right
+
+    Supply: 48 mA at most, of 50 mA.
+    Memory: 1 of 100,000 writes used on the most worn byte.
+
+    To inspect:
+      up: a, b, c
+        short circuit at 2027-01-08 06:02:00.536
+
+    """
+
+  with_tool(() => {
+    expect run_command("", input: input) == CommandResult { exit_code: 1, stdout }
+  })
+}
+
+test "a healthy pulse ends a fault, even if it's the first after an outage" with scenarios {
+  input = """
+    run 2027-01-08 06:00 for 1h
+    supply 50mA
+    line up 12mA a b c
+    short up 2027-01-08 06:02 for 19m
+    outage 2027-01-08 06:10 for 1m
+    outage 2027-01-08 06:20 for 2m
+    short up 2027-01-08 06:30 for 3m
+    """
+
+  stdout = """
+    The lines are pulsed in 1 group, and can hurry at 60 steps a minute.
+
+    2027-01-08 06:00:00.000  power on
+    2027-01-08 06:00:00.000  up: repeating the + pulse for 6:00
+    2027-01-08 06:00:00.500  up: right at 6:00
+    2027-01-08 06:02:00.536  up: FAULT: short circuit (48 mA); trying again each minute
+    2027-01-08 06:10:00.000  POWER FAILED
+    2027-01-08 06:11:00.000  power on
+    2027-01-08 06:11:00.000  up: repeating the + pulse for 6:02
+    2027-01-08 06:11:00.500  up: FAULT: short circuit (48 mA); trying again each minute
+    2027-01-08 06:20:00.000  POWER FAILED
+    2027-01-08 06:22:00.000  power on
+    2027-01-08 06:22:00.000  up: repeating the + pulse for 6:02
+    2027-01-08 06:22:01.000  up: shows 6:02, 20 min slow; hurrying until 06:22
+    2027-01-08 06:22:20.536  up: right at 6:22
+    2027-01-08 06:30:00.536  up: FAULT: short circuit (48 mA); trying again each minute
+    2027-01-08 06:33:00.500  up: current is normal again
+    2027-01-08 06:33:01.000  up: shows 6:30, 3 min slow; hurrying until 06:33
+    2027-01-08 06:33:03.536  up: right at 6:33
+
+    Dials at 2027-01-08 07:00:00.000:
+      up  a  7:00  right
+      up  b  7:00  right
+      up  c  7:00  right
+
+    Supply: 48 mA at most, of 50 mA.
+    Memory: 1 of 100,000 writes used on the most worn byte.
+
+    To inspect:
+      up: a, b, c
+        short circuit 2 times, first at 2027-01-08 06:02:00.536
+
+    """
+
+  with_tool(() => {
+    expect run_command("", input: input) == CommandResult { exit_code: 1, stdout }
+  })
+}
+
+test "a fault that clears and returns in the dark counts once" with scenarios {
+  input = """
+    run 2027-01-08 06:00 for 1h
+    supply 50mA
+    line up 12mA a b c
+    unplug up b 2027-01-08 06:02 for 9m
+    outage 2027-01-08 06:10 for 5m
+    unplug up b 2027-01-08 06:13 for 7m
+    """
+
+  stdout = """
+    The lines are pulsed in 1 group, and can hurry at 60 steps a minute.
+
+    2027-01-08 06:00:00.000  power on
+    2027-01-08 06:00:00.000  up: repeating the + pulse for 6:00
+    2027-01-08 06:00:00.500  up: right at 6:00
+    2027-01-08 06:02:00.536  up: FAULT: 1 of 3 clocks missing (24 mA); driving the rest
+    2027-01-08 06:10:00.000  POWER FAILED
+    2027-01-08 06:15:00.000  power on
+    2027-01-08 06:15:00.000  up: repeating the - pulse for 6:09
+    2027-01-08 06:15:00.500  up: FAULT: 1 of 3 clocks missing (24 mA); driving the rest
+    2027-01-08 06:15:01.000  up: shows 6:09, 6 min slow; hurrying until 06:15
+    2027-01-08 06:15:06.536  up: right at 6:15
+    2027-01-08 06:20:00.536  up: current is normal again
+
+    Dials at 2027-01-08 07:00:00.000:
+      up  a  7:00  right
+      up  b  6:42  18 min slow
+      up  c  7:00  right
+
+    Supply: 36 mA at most, of 50 mA.
+    Memory: 1 of 100,000 writes used on the most worn byte.
+
+    To inspect:
+      up: a, b, c
+        1 of 3 clocks missing at 2027-01-08 06:02:00.536
+
+    """
+
+  with_tool(() => {
+    expect run_command("", input: input) == CommandResult { exit_code: 1, stdout }
+  })
+}
