@@ -2,21 +2,8 @@ import ./logbook { Event, LineEvent, Logbook }
 import ./current { Fault, Milliamps }
 import ./dial
 import ./hardware { Pulse }
-
-// The supply drives `down` first, and then `up` and `hall` together.
-const lines = """
-  supply 80mA
-  line up 10mA a b c d
-  line down 20mA e f
-  line hall 15mA g
-  """
-
-const six = Moment.epoch() + 6h
-
-data Log { entries: List<(Moment, Event)> = [] }
-
-Log is Logbook {
-  fn note(edit self, time: Moment, event: Event) { @entries.push((time, event)) }
+import ./mishaps {
+  Harm, Log, Minute, Mishap, Mishaps, Offset, Track, lines, six, span_text, spoiler,
 }
 
 data Outcome { station: Station, log: Log }
@@ -159,9 +146,6 @@ test "a step that a slow save puts off until the next minute isn't called right"
   expect time.round_down(1m) == six + 114h + 1m and event == :right(1)
 }
 
-// Troubles crowd into the first seconds of a few minutes, where the saves and the pulses are.
-type Minute = Int where 0 <= it < 4
-type Offset = Int where 0 <= it < 2400
 type Trouble = outage | short_up | short_down | open_down | open_hall | unplug_a | unplug_f
 data Incident { trouble: Trouble, from: (Minute, Offset), length: (Minute, Offset) }
 type Incidents = List<Incident> where it.size <= 12
@@ -174,11 +158,6 @@ table statement(trouble: Trouble) -> Str {
   :open_hall  => "open hall"
   :unplug_a   => "unplug up a"
   :unplug_f   => "unplug down f"
-}
-
-fn span_text(from: (Minute, Offset), length: (Minute, Offset)) -> Text {
-  start = "06:0{from.0}:0{from.1 / 1000}.{(from.1 % 1000).zero_pad(3)}"
-  "@ {start} for {length.0 * 60_000 + length.1 + 1}ms"
 }
 
 fn Incident.text(self) -> Text { "{statement(@trouble)} {span_text(@from, @length)}" }
@@ -197,47 +176,6 @@ test "after any troubles, each dial is right unless it was unplugged and reporte
   expect f == 390 or (had.has(:unplug_f) and run.faults(1).has(:faulty(:missing(1), 20)))
   expect had.has(:open_hall) or run.faults(2) == []
   expect run.station.peak_current <= 80
-}
-
-table Track | coil: Int | dials: Str {
-  up        | 10        | "abcd"
-  down      | 20        | "ef"
-  hall      | 15        | "g"
-}
-
-type Place = Int where 0 <= it < 4
-type Harm = outage | short(Track) | open(Track) | unplug(Track, Place)
-data Mishap { harm: Harm, from: (Minute, Offset), length: (Minute, Offset) }
-type Mishaps = List<Mishap> where it.size <= 12
-
-fn Mishap.text(self) -> Text {
-  what = match @harm {
-    :outage => "outage"
-    :short(track) => "short {track.name}"
-    :open(track) => "open {track.name}"
-    :unplug(track, place) => "unplug {track.name} {Char(track.dials[place % track.dials.size])}"
-  }
-
-  "{what} {span_text(@from, @length)}"
-}
-
-// Returns what spoils a whole pulse that starts at this time, going by the mishaps alone.
-fn spoiler(mishaps: [Mishap], track: Track, pulse: Moment) -> Fault? {
-  harms = mishaps.filter_map(mishap => {
-    start = six + 1m * mishap.from.0 + 1ms * mishap.from.1
-    end = start + 1m * mishap.length.0 + 1ms * (mishap.length.1 + 1)
-    if start < pulse + 500ms and pulse < end { mishap.harm } else { none }
-  })
-
-  var unplugged = Set<Int>()
-  for harm in harms {
-    if harm is :unplug(on, place) and on == track { unplugged.add(place % track.dials.size) }
-  }
-
-  if harms.has(:open(track)) { return :open }
-  if harms.has(:short(track)) { return :short }
-  if unplugged.size == track.dials.size { return :open }
-  if unplugged.size > 0 { :missing(unplugged.size) } else { none }
 }
 
 // Expects each line's reports to be just the changes in what spoils its whole pulses.
