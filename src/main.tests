@@ -1,5 +1,6 @@
 // These tests run the real main on a simulated machine.
 import server/scenarios { CommandResult, run_command, start_command }
+import ./mishaps { Harm, Log, Mishap, Mishaps, Track, lines, spoiler }
 
 const storm: Str = embed "../examples/storm.txt"
 const storm_log: Str = embed "../examples/storm.expected"
@@ -327,4 +328,90 @@ test "a fault that clears and returns in the dark counts once" with scenarios {
   with_tool(() => {
     expect run_command("", input: input) == CommandResult { exit_code: 1, stdout }
   })
+}
+
+// What the station says of its own pulses. It tells when each whole one on this line began.
+fn whole_pulses(log: Log, track: Track) -> List<Moment> {
+  var starts = List<Moment>()
+  for (moment, event) in log.entries {
+    if event is not :line(index, detail) or index != Int(track) { continue }
+    if detail is :pulsed(_, _) { starts.push(moment) }
+    if detail is :interrupted(_, _) { _ = starts.pop() }
+  }
+
+  starts
+}
+
+fn moment_text(moment: Moment) -> Text {
+  "1970-01-01 06:{(moment.seconds() / 60 % 60).zero_pad(2)}:"
+    + "{(moment.seconds() % 60).zero_pad(2)}.{(moment.ms() % 1000).zero_pad(3)}"
+}
+
+// Works out a line's part of the inspection list from the mishaps, and not from what the master
+// saw.
+fn expected_entries(mishaps: [Mishap], track: Track, pulses: [Moment]) -> Text {
+  series = pulses.chunks_by(pulse => spoiler(mishaps, track, pulse)).map(chunk => chunk[0])
+  var entries = ""
+  for shown, starts in series.group_by(pulse => spoiler(mishaps, track, pulse)) {
+    fault = shown else continue
+    name = match fault {
+      :short => "short circuit"
+      :open => "no clock answers"
+      :missing(count) => "{count} of {track.dials.size} clocks missing"
+    }
+
+    times = if starts.size > 1 { " {starts.size} times, first" } else { "" }
+    entries.add("    {name}{times} at {moment_text(starts[0] + 500ms)}\n")
+  }
+
+  if entries.is_empty() { return "" }
+  "  {track.name}: {track.dials.char_list().map(name => "{name}").join(", ")}\n{entries}"
+}
+
+fn expect_exact_list(mishaps: [Mishap]) {
+  troubles = mishaps.map(mishap => mishap.text()).join("\n")
+  input = "run @ 06:00 for 10m\n{lines}\n{troubles}".replace("@", "1970-01-01")
+  given = scenario.parse(input)
+  var log = Log {}
+  _ = with Logbook = edit log { simulation.run(given, simulation.install(given)) }
+
+  var list = ""
+  for track in Track.all {
+    list.add(expected_entries(mishaps, track, whole_pulses(log, track)))
+  }
+
+  result = run_command("", input: input)
+  expect (result.exit_code, result.stdout.cut_text("most worn byte.\n\n").1)
+    == if list.is_empty() { (0, "Nothing needs inspection.\n") } else { (1, "To inspect:\n{list}") }
+}
+
+test "the list has each series of whole pulses that show a fault, and nothing else" (
+  mishaps: Mishaps,
+) with scenarios {
+  with_tool(() => expect_exact_list(mishaps))
+}
+
+test "any three minutes of faults are counted right, whatever comes between them" with scenarios {
+  conditions: List<List<Harm>> = [
+    [],
+    [:short(:up)],
+    [:open(:up)],
+    [:unplug(:up, 0)],
+    [:unplug(:up, 0), :unplug(:up, 1)],
+  ]
+
+  var mishaps = List<Mishap>()
+  for minute in 0..3 {
+    for harm in conditions[each(0..conditions.size)] {
+      mishaps.push(Mishap { harm, from: (minute, 2399), length: (1, 0) })
+    }
+
+    // Before the second and the third, the power may fail between pulses or in the middle of one.
+    if minute > 0 and each(false, true) {
+      from = each((minute, 2399), (minute + 1, 800))
+      mishaps.push(Mishap { harm: :outage, from, length: (0, 0) })
+    }
+  }
+
+  with_tool(() => expect_exact_list(mishaps))
 }
