@@ -1,7 +1,7 @@
 # Notes
 
 ## Open questions
-- **Should a fault that lasts through an outage count once?** The inspection list counts it each time that it's logged, so one short that spans two outages reads "3 times". The master can't tell whether it cleared in the dark.
+None.
 
 ## Rules that must always hold
 1. No clock steps twice for one minute, or misses one, wherever the power is cut. An interrupted pulse is repeated with the same polarity.
@@ -11,6 +11,7 @@
 5. No part of the memory wears out long before the rest, even if saves are cut again and again. Rule 4 comes first, so the slot that holds the newest record takes no wear until another save finishes. The one exception is a series of cuts that leave no trace, which wears one slot. With 120 such cuts, a 1024-byte, 100-write memory lost under 1% of its life.
 6. A short, a broken wire or a missing clock that spoils a whole pulse is reported, and a healthy line never is. A pulse that's cut off by an outage gives no reading and is repeated, so a fault that meets only that pulse isn't reported.
 7. No dial is dropped from a scenario because its name has a `#`.
+8. The inspection list has exactly the faults that whole pulses showed, on every line, each with its true count and first time.
 
 ## Other rules
 - The master has a battery clock that's always right. Times have no zone and no summer time.
@@ -25,7 +26,7 @@
 - A save that has to pass over many worn slots can overrun its beat. A hurrying line then loses that beat, and the log gives a new time if it will be right in a later minute.
 - The last pulse is repeated at every power-on, including the first, in a beat of its own. Plans are made in the next beat.
 - A fault during any part of a pulse counts for the whole pulse. One that meets no pulse goes unnoticed, and does no harm. If several meet one pulse, a break hides a short, and either hides a missing clock.
-- A fault is logged when it appears or changes, and again after an outage. It stays on the inspection list even if it clears.
+- A fault is logged when it appears or changes, and again after an outage. It stays on the inspection list even if it clears. Each number of missing clocks is a fault of its own, and a fault's time is when its pulse ended.
 - A line goes on when only some of its clocks answer. The current shows how many are missing but not which, so the whole line is listed for inspection.
 - A line whose clocks are all unplugged reads as open, so it's held and loses nothing.
 - A clock that was unplugged while others went on stays slow. Nobody resets it during a run.

@@ -29,6 +29,7 @@ A `#` starts a comment at the start of a line or after white space. Any other `#
 - **Beats.** The lines are packed into groups that the supply can drive at once, though not always the fewest. A beat has time for one save and a 500 ms pulse for each group, and a hurrying line steps once in each. There are at most 60 beats in a minute, and a station that can't fit 2 is refused.
 - **Cuts.** A position is saved before its pulse is sent, and its polarity follows from whether the minute is even. After an outage the master repeats that pulse, which moves only the clocks that missed it.
 - **Current.** A line's driver is limited to one coil more than the line should draw, and that much of the supply is set aside for it. A short or an open line is held and tried each minute, and then catches up. A line that has lost only some clocks goes on.
+- **Inspection.** A fault counts once for each unbroken series of its line's whole pulses that show it. A whole pulse that's healthy, or shows a different fault, ends the series, and an outage or a cut pulse doesn't. So a fault that clears and returns in the dark counts once. The log still repeats a fault after each outage.
 - **Memory.** Records of ten bits a line go around a ring of slots. Each byte is read back, and a worn slot is passed over. If a restart finds a slot half written, the clock picks where the ring goes on, so that cut saves don't all wear the same slot.
 
 The master is src/master.stet and what it imports, and reaches its devices through src/hardware.stet. src/station.stet simulates them.
@@ -60,11 +61,15 @@ The numbers are those of the rules in NOTES.md. The proofs cover the master one 
 - Not kept: cuts that always leave their byte as it was all wear the same slot. That's the rule's one exception.
 
 **6. Faults are reported, and healthy lines aren't.**
-- Proved: a reading within half a coil's current of a full line, an empty one or one with clocks missing is diagnosed as that, and one at the driver's limit as a short. Each whole pulse is judged by its own line's reading. A fault that it shows is logged under that line if it's new or changed, and it logs no other. A fault in the log is kept among that line's findings, which nothing else in the log changes.
+- Proved: a reading within half a coil's current of a full line, an empty one or one with clocks missing is diagnosed as that, and one at the driver's limit as a short. Each whole pulse is judged by its own line's reading. A fault that it shows is logged under that line if it's new or changed, and it logs no other.
 - Tested: on every line, the reports are exactly the faults that met a whole pulse, for generated mixes and for a fault in each millisecond of a beat. One that meets only a cut pulse isn't reported.
 
 **7. No dial is dropped for a `#` in its name.**
 - Tested: a line of generated names has every dial that comes before its comment, or is refused. A `#` in or just after any word of each kind of statement is refused.
+
+**8. The inspection list is exact.**
+- Proved: a fault that a whole pulse shows is kept among that line's findings, and nothing else adds one or takes one away.
+- Tested: the printed list matches a model's, for generated mixes of outages and faults on three lines, and for every three minutes of faults with outages and cut pulses between them.
 
 Only tested: reading scenarios, telling the master the memory's size and where the hands were installed, the simulated station's timing and readings, passing each pulse on to its line's clocks, printing the log and the inspection list, the exit code, and which stations are refused.
 

@@ -90,7 +90,12 @@ pub fn Line.finish_pulse(edit self, reading: Milliamps, hands: Position, sent: M
     }
   }
 
+  // Every whole pulse is tallied under this line, as just what it showed.
+  claim Logbook.tally(line: @index, shown: @load.diagnose(reading)) called
+  claim Logbook.tally.calls.size == 1
+
   fault = @load.diagnose(reading)
+  Logbook.tally(Timer.now(), @index, fault)
   if fault != @fault {
     @note(if fault is some(found) { :faulty(found, reading) } else { :healthy })
   }

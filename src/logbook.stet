@@ -16,4 +16,8 @@ pub type LineEvent =
 
 pub port Logbook {
   note(time: Moment, event: Event)
+
+  // Takes what one whole pulse showed, for the inspection list. The notes can't serve for that: an
+  // outage makes the master forget a fault, so it's noted again if it lasts, and not if it clears.
+  tally(time: Moment, line: Size, shown: Fault?)
 }

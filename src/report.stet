@@ -1,4 +1,4 @@
-// Prints the log as the run goes, and gathers the faults in it for the stationmaster's summary.
+// Prints the log as the run goes, and gathers the faults for the stationmaster's summary.
 import time
 import unicode
 import ./current { Fault }
@@ -9,7 +9,13 @@ import ./wire { Wire }
 
 data Finding { first_seen: Moment, times: Int = 0 }
 
-data LineReport { name: Text, clocks: Size, findings: Map<Fault, Finding> = Map() }
+type LineReport {
+  name: Text,
+  clocks: Size,
+  findings: Map<Fault, Finding> = Map(),
+  last_shown: Fault? = none,  // by a whole pulse. Unlike the master's, it outlasts an outage
+}
+  claim if @last_shown is some(fault) { @findings.has(fault) }
 
 pub type Report { lines: List<LineReport>, shows_pulses: Bool, memory_wore_out: Moment? = none }
 
@@ -20,23 +26,29 @@ pub fn Report.new(wires: [Wire], shows_pulses: Bool) -> Report {
 
 pub Report is Logbook {
   fn note(edit self, moment: Moment, event: Event) {
-    // A fault in the log goes on its line's inspection list, and nothing else does or comes off.
-    claim @lines.size == old @lines.size
-    claim every index, line in old @lines {
-      every fault: Fault {
-        @lines[index].findings.has(fault)
-          == (line.findings.has(fault)
-            or (event is :line(at, :faulty(found, _)) and at == index and found == fault))
-      }
-    }
+    // Nothing in the log puts a fault on the inspection list, or takes one off.
+    claim identical(@lines, old @lines)
 
     if event is :line(_, :pulsed(_, _)) and not @shows_pulses { return }
     Console.print("{timestamp(moment)}  {@describe(event)}")
+    if event is :memory_worn_out { @memory_wore_out = @memory_wore_out else moment }
+  }
 
-    if event is :line(index, :faulty(fault, _)) {
-      @lines[index].findings.get_or_insert(fault, Finding { first_seen: moment }).times += 1
-    } else if event is :memory_worn_out {
-      @memory_wore_out = @memory_wore_out else moment
+  fn tally(edit self, moment: Moment, index: Size, shown: Fault?) {
+    // A fault that a pulse shows goes on its line's list, and nothing else does or comes off.
+    claim @lines.size == old @lines.size
+    claim every at, line in old @lines {
+      every fault: Fault {
+        @lines[at].findings.has(fault)
+          == (line.findings.has(fault) or (at == index and shown == fault))
+      }
+    }
+
+    edit line = @lines[index]
+    if shown == line.last_shown { return }
+    line.last_shown = shown
+    if shown is some(fault) {
+      line.findings.get_or_insert(fault, Finding { first_seen: moment }).times += 1
     }
   }
 }
