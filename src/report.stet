@@ -9,17 +9,38 @@ import ./wire { Wire }
 
 data Finding { first_seen: Moment, times: Int = 0 }
 
+data WholePulse { ended: Moment, shown: Fault? }
+
 type LineReport {
   name: Text,
   clocks: Size,
   findings: Map<Fault, Finding> = Map(),
-  last_shown: Fault? = none,  // by a whole pulse. Unlike the master's, it outlasts an outage
+  last_shown: Fault? = none,  // unlike the master's own, this outlasts an outage
+  pulses: ProofOnly<List<WholePulse>> = proof_only([]),
 }
-  claim if @last_shown is some(fault) { @findings.has(fault) }
+  claim @last_shown == @pulses.last()?.shown
+
+  // The findings are just the faults that whole pulses showed, each with its count and first time.
+  claim every fault: Fault {
+    @findings.get(fault)?.first_seen == @pulses.first_where(pulse => pulse.shown == fault)?.ended
+  }
+
+  claim every fault: Fault {
+    (@findings.get(fault)?.times else 0) == series(@pulses, fault)
+  }
+
+// Counts the unbroken series of pulses that show this fault, by the first pulse of each.
+spec fn series(pulses: [WholePulse], fault: Fault) -> Int {
+  range_list(0, pulses.size).count(at => {
+    pulses[at].shown == fault and (at == 0 or pulses[at - 1].shown != fault)
+  })
+}
 
 pub type Report { lines: List<LineReport>, shows_pulses: Bool, memory_wore_out: Moment? = none }
 
 pub fn Report.new(wires: [Wire], shows_pulses: Bool) -> Report {
+  claim result.lines.size == wires.size and result.lines.all(line => line.pulses.is_empty())
+
   lines = wires.map(wire => LineReport { name: wire.name, clocks: wire.clocks.size })
   Report { lines, shows_pulses }
 }
@@ -35,16 +56,19 @@ pub Report is Logbook {
   }
 
   fn tally(edit self, moment: Moment, index: Size, shown: Fault?) {
-    // A fault that a pulse shows goes on its line's list, and nothing else does or comes off.
-    claim @lines.size == old @lines.size
+    // The pulse counts for its own line, and for no other.
+    claim @lines.size == old @lines.size and @memory_wore_out == old @memory_wore_out
     claim every at, line in old @lines {
-      every fault: Fault {
-        @lines[at].findings.has(fault)
-          == (line.findings.has(fault) or (at == index and shown == fault))
-      }
+      @lines[at].pulses
+        == if at == index {
+          line.pulses + [WholePulse { ended: moment, shown }]
+        } else {
+          line.pulses
+        }
     }
 
     edit line = @lines[index]
+    line.pulses = proof_only(line.pulses + [WholePulse { ended: moment, shown }])
     if shown == line.last_shown { return }
     line.last_shown = shown
     if shown is some(fault) {
