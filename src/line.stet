@@ -90,9 +90,10 @@ pub fn Line.finish_pulse(edit self, reading: Milliamps, hands: Position, sent: M
     }
   }
 
-  // Every whole pulse is tallied under this line, as just what it showed.
+  // Every whole pulse is tallied under this line, as just what it showed, and when it ended.
   claim Logbook.tally(line: @index, shown: @load.diagnose(reading)) called
   claim Logbook.tally.calls.size == 1
+  claim before Logbook.tally(time, _, _) { last Timer.now() returned now and now == time }
 
   fault = @load.diagnose(reading)
   Logbook.tally(Timer.now(), @index, fault)

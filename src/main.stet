@@ -21,6 +21,9 @@ claim never uses Wires.send except [master.Master.pulse_group]
 claim never uses line.Line.finish_pulse except [master.Master.pulse_group]
 claim never uses line.Line.begin_beat except [master.Master.save_steps]
 
+// A fault only gets on the inspection list by way of a whole pulse's current.
+claim never uses Logbook.tally except [line.Line.finish_pulse]
+
 // Every save goes through the function whose claim says how a position may move.
 claim never uses memory.Memory.save except [master.Master.save_steps]
 

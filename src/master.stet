@@ -114,11 +114,13 @@ spec fn got_through(line: Int, load: Load) -> Bool {
     }
 }
 
-// Whether the line's fault, or its lack of one, is what a reading of that line showed.
+// Whether the line's fault, or its lack of one, is what a reading of that line showed, and has
+// been tallied.
 spec fn was_checked(index: Int, line: Line) -> Bool {
-  any Wires.reading(asked) returned drawn {
-    asked == index and line.fault == line.load.diagnose(drawn)
-  }
+  Logbook.tally(line: index, shown: line.fault) called
+    and any Wires.reading(asked) returned drawn {
+      asked == index and line.fault == line.load.diagnose(drawn)
+    }
 }
 
 // Saves the beat's steps, and then pulses the lines a group at a time.
@@ -234,6 +236,14 @@ fn Master.pulse_group(edit self, group: [Member], beat: Beat) {
   // Each line that's pulsed is judged by its own current.
   claim if succeeds {
     every index, line in @lines { not was_pulsed(index) or was_checked(index, line) }
+  }
+
+  // Nothing is tallied but what a line's own whole pulse showed.
+  claim before Logbook.tally(_, line, shown) {
+    was_pulsed(line)
+      and last Wires.reading(asked) returned drawn
+      and asked == line
+      and shown == (old @lines)[line].load.diagnose(drawn)
   }
 
   // The pulses go out together, for the full length, to lines that are due, with their own limits.
