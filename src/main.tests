@@ -330,6 +330,89 @@ test "a fault that clears and returns in the dark counts once" with scenarios {
   })
 }
 
+test "a fault on only the second line is listed, and gives exit 1" with scenarios {
+  input = """
+    run 2027-01-08 06:00 for 1h
+    supply 50mA
+    line up 12mA a
+    line down 12mA b
+    open down 2027-01-08 06:05 for 2m
+    """
+
+  stdout = """
+    The lines are pulsed in 1 group, and can hurry at 60 steps a minute.
+
+    2027-01-08 06:00:00.000  power on
+    2027-01-08 06:00:00.000  up: repeating the + pulse for 6:00
+    2027-01-08 06:00:00.000  down: repeating the + pulse for 6:00
+    2027-01-08 06:00:00.500  up: right at 6:00
+    2027-01-08 06:00:00.500  down: right at 6:00
+    2027-01-08 06:05:00.540  down: FAULT: no clock answers (0 mA); trying again each minute
+    2027-01-08 06:07:00.540  down: current is normal again
+    2027-01-08 06:07:01.000  down: shows 6:05, 2 min slow; hurrying until 06:07
+    2027-01-08 06:07:02.540  down: right at 6:07
+
+    Dials at 2027-01-08 07:00:00.000:
+      up    a  7:00  right
+      down  b  7:00  right
+
+    Supply: 24 mA at most, of 50 mA.
+    Memory: 1 of 100,000 writes used on the most worn byte.
+
+    To inspect:
+      down: b
+        no clock answers at 2027-01-08 06:05:00.540
+
+    """
+
+  with_tool(() => {
+    expect run_command("", input: input) == CommandResult { exit_code: 1, stdout }
+  })
+}
+
+test "each different fault on a line is listed, with the number of missing clocks" with scenarios {
+  input = """
+    run 2027-01-08 06:00 for 1h
+    supply 50mA
+    line up 12mA a b c
+    short up 2027-01-08 06:05 for 1m
+    unplug up a 2027-01-08 06:20 for 2m
+    unplug up c 2027-01-08 06:20 for 2m
+    """
+
+  stdout = """
+    The lines are pulsed in 1 group, and can hurry at 60 steps a minute.
+
+    2027-01-08 06:00:00.000  power on
+    2027-01-08 06:00:00.000  up: repeating the + pulse for 6:00
+    2027-01-08 06:00:00.500  up: right at 6:00
+    2027-01-08 06:05:00.536  up: FAULT: short circuit (48 mA); trying again each minute
+    2027-01-08 06:06:00.500  up: current is normal again
+    2027-01-08 06:06:01.000  up: shows 6:05, 1 min slow; hurrying until 06:06
+    2027-01-08 06:06:01.536  up: right at 6:06
+    2027-01-08 06:20:00.536  up: FAULT: 2 of 3 clocks missing (12 mA); driving the rest
+    2027-01-08 06:22:00.536  up: current is normal again
+
+    Dials at 2027-01-08 07:00:00.000:
+      up  a  6:58  2 min slow
+      up  b  7:00  right
+      up  c  6:58  2 min slow
+
+    Supply: 48 mA at most, of 50 mA.
+    Memory: 1 of 100,000 writes used on the most worn byte.
+
+    To inspect:
+      up: a, b, c
+        short circuit at 2027-01-08 06:05:00.536
+        2 of 3 clocks missing at 2027-01-08 06:20:00.536
+
+    """
+
+  with_tool(() => {
+    expect run_command("", input: input) == CommandResult { exit_code: 1, stdout }
+  })
+}
+
 // What the station says of its own pulses. It tells when each whole one on this line began.
 fn whole_pulses(log: Log, track: Track) -> List<Moment> {
   var starts = List<Moment>()
@@ -368,6 +451,13 @@ fn expected_entries(mishaps: [Mishap], track: Track, pulses: [Moment]) -> Text {
   "  {track.name}: {track.dials.char_list().map(name => "{name}").join(", ")}\n{entries}"
 }
 
+// Expects the output to end with just this list, and the exit code to say whether it's empty.
+fn expect_list(input: Str, list: Str) {
+  result = run_command("", input: input)
+  expect (result.exit_code, result.stdout.cut_text("most worn byte.\n\n").1)
+    == if list.is_empty() { (0, "Nothing needs inspection.\n") } else { (1, "To inspect:\n{list}") }
+}
+
 fn expect_exact_list(mishaps: [Mishap]) {
   troubles = mishaps.map(mishap => mishap.text()).join("\n")
   input = "run @ 06:00 for 10m\n{lines}\n{troubles}".replace("@", "1970-01-01")
@@ -380,9 +470,7 @@ fn expect_exact_list(mishaps: [Mishap]) {
     list.add(expected_entries(mishaps, track, whole_pulses(log, track)))
   }
 
-  result = run_command("", input: input)
-  expect (result.exit_code, result.stdout.cut_text("most worn byte.\n\n").1)
-    == if list.is_empty() { (0, "Nothing needs inspection.\n") } else { (1, "To inspect:\n{list}") }
+  expect_list(input, list)
 }
 
 test "the list has each series of whole pulses that show a fault, and nothing else" (
@@ -414,4 +502,34 @@ test "any three minutes of faults are counted right, whatever comes between them
   }
 
   with_tool(() => expect_exact_list(mishaps))
+}
+
+test "of twelve lines, any one or two that break are listed, or all of them" with scenarios {
+  pair = if each(false, true) { [each(0..12), each(0..12)] } else { none }
+  var input = "run 2027-01-08 06:00 for 1m\nsupply 240mA\n", list = ""
+  for index in 0..12 {
+    input.add("line l{index} 10mA d{index}\n")
+    if pair is some(broken) and not broken.has(index) { continue }
+    input.add("open l{index} 2027-01-08 06:00 for 1s\n")
+    list.add("  l{index}: d{index}\n    no clock answers at 2027-01-08 06:00:00.500\n")
+  }
+
+  with_tool(() => expect_list(input, list))
+}
+
+test "twelve clocks that go one by one, every hour, are listed as twelve faults" with scenarios {
+  dials = List.filled_by(12, index => "d{index}")
+  var input = "run 2027-01-08 00:00 for 1d\nsupply 130mA\nline up 10mA {dials.join(" ")}\n"
+  var list = "  up: {dials.join(", ")}\n"
+  for index, name in dials {
+    minute = (index + 1).zero_pad(2)
+    for hour in 0..24 {
+      input.add("unplug up {name} 2027-01-08 {hour.zero_pad(2)}:{minute} for {12 - index}m\n")
+    }
+
+    fault = if index < 11 { "{index + 1} of 12 clocks missing" } else { "no clock answers" }
+    list.add("    {fault} 24 times, first at 2027-01-08 00:{minute}:00.536\n")
+  }
+
+  with_tool(() => expect_list(input, list))
 }
