@@ -413,6 +413,45 @@ test "each different fault on a line is listed, with the number of missing clock
   })
 }
 
+test "a worn memory alone gives exit 1, and is listed with when it first failed" with scenarios {
+  input = """
+    run 2027-01-08 06:00 for 1h
+    supply 50mA
+    memory 18 bytes 5 writes
+    line up 12mA a
+    outage 2027-01-08 06:30 for 1m
+    """
+
+  stdout = """
+    The lines are pulsed in 1 group, and can hurry at 60 steps a minute.
+
+    2027-01-08 06:00:00.000  power on
+    2027-01-08 06:00:00.000  up: repeating the + pulse for 6:00
+    2027-01-08 06:00:00.500  up: right at 6:00
+    2027-01-08 06:11:00.004  MEMORY WORN OUT; stopping every line
+    2027-01-08 06:30:00.000  POWER FAILED
+    2027-01-08 06:31:00.000  power on
+    2027-01-08 06:31:00.000  up: repeating the + pulse for 6:10
+    2027-01-08 06:31:01.000  up: shows 6:10, 21 min slow; hurrying until 06:31
+    2027-01-08 06:31:01.004  MEMORY WORN OUT; stopping every line
+
+    Dials at 2027-01-08 07:00:00.000:
+      up  a  6:10  50 min slow
+
+    Supply: 12 mA at most, of 50 mA.
+    Memory: 5 of 5 writes used on the most worn byte.
+
+    To inspect:
+      the memory, and then every dial
+        worn out at 2027-01-08 06:11:00.004
+
+    """
+
+  with_tool(() => {
+    expect run_command("", input: input) == CommandResult { exit_code: 1, stdout }
+  })
+}
+
 // What the station says of its own pulses. It tells when each whole one on this line began.
 fn whole_pulses(log: Log, track: Track) -> List<Moment> {
   var starts = List<Moment>()
@@ -458,14 +497,18 @@ fn expect_list(input: Str, list: Str) {
     == if list.is_empty() { (0, "Nothing needs inspection.\n") } else { (1, "To inspect:\n{list}") }
 }
 
-fn expect_exact_list(mishaps: [Mishap]) {
+fn expect_exact_list(mishaps: [Mishap], memory: Str = "") {
   troubles = mishaps.map(mishap => mishap.text()).join("\n")
-  input = "run @ 06:00 for 10m\n{lines}\n{troubles}".replace("@", "1970-01-01")
+  input = "run @ 06:00 for 10m\n{lines}\n{memory}\n{troubles}".replace("@", "1970-01-01")
   given = scenario.parse(input)
   var log = Log {}
   _ = with Logbook = edit log { simulation.run(given, simulation.install(given)) }
 
   var list = ""
+  if log.entries.first_where(((_, event)) => event == :memory_worn_out) is some((moment, _)) {
+    list.add("  the memory, and then every dial\n    worn out at {moment_text(moment)}\n")
+  }
+
   for track in Track.all {
     list.add(expected_entries(mishaps, track, whole_pulses(log, track)))
   }
@@ -477,6 +520,15 @@ test "the list has each series of whole pulses that show a fault, and nothing el
   mishaps: Mishaps,
 ) with scenarios {
   with_tool(() => expect_exact_list(mishaps))
+}
+
+type ShortLife = Int where 1 <= it <= 5
+
+test "a memory that wears out is listed first, with or without faults and outages" (
+  mishaps: Mishaps,
+  writes: ShortLife,
+) with scenarios {
+  with_tool(() => expect_exact_list(mishaps, memory: "memory 22 bytes {writes} writes"))
 }
 
 test "any three minutes of faults are counted right, whatever comes between them" with scenarios {

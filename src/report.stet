@@ -40,6 +40,7 @@ pub type Report { lines: List<LineReport>, shows_pulses: Bool, memory_wore_out: 
 
 pub fn Report.new(wires: [Wire], shows_pulses: Bool) -> Report {
   claim result.lines.size == wires.size and result.lines.all(line => line.pulses.is_empty())
+  claim result.memory_wore_out is none
 
   lines = wires.map(wire => LineReport { name: wire.name, clocks: wire.clocks.size })
   Report { lines, shows_pulses }
@@ -49,6 +50,13 @@ pub Report is Logbook {
   fn note(edit self, moment: Moment, event: Event) {
     // Nothing in the log puts a fault on the inspection list, or takes one off.
     claim identical(@lines, old @lines)
+
+    // The memory is listed just when it has worn out, and keeps the time that it first did.
+    claim if old @memory_wore_out is none and event is :memory_worn_out {
+      @memory_wore_out == moment
+    } else {
+      @memory_wore_out == old @memory_wore_out
+    }
 
     if event is :line(_, :pulsed(_, _)) and not @shows_pulses { return }
     Console.print("{timestamp(moment)}  {@describe(event)}")
