@@ -12,6 +12,7 @@ None.
 6. A short, a broken wire or a missing clock that spoils a whole pulse is reported, and a healthy line never is. A pulse that's cut off by an outage gives no reading and is repeated, so a fault that meets only that pulse isn't reported.
 7. No dial is dropped from a scenario because its name has a `#`.
 8. The inspection list has exactly the faults that whole pulses showed, on every line, each with its true count and first time.
+9. A run exits with 1 exactly when the list has a line or the memory on it.
 
 ## Other rules
 - The master has a battery clock that's always right. Times have no zone and no summer time.

@@ -71,6 +71,10 @@ The numbers are those of the rules in NOTES.md. The proofs cover the master one 
 - Proved: each whole pulse is tallied under its own line, as what its own current showed, and nothing else is tallied. A line's findings are exactly the faults in the pulses that were tallied for it, each with its number of unbroken series and the time of its first pulse. Nothing in the log changes them. The memory is among the findings just when the log has said that it's worn out, with the first time that it did.
 - Tested: the printed list matches a model's, for generated mixes of outages and faults on three lines, with and without a memory that wears out, and for every three minutes of faults with outages and cut pulses between them. It's also checked for any one or two of twelve lines, and for each number of twelve clocks missing.
 
-Only tested: reading scenarios, telling the master the memory's size and where the hands were installed, the simulated station's timing and readings, passing each pulse on to its line's clocks, printing the log and the inspection list, the exit code, and which stations are refused.
+**9. The exit code is 1 exactly when something is on the list.**
+- Proved: a run that finishes exits with 1 if the log said that the memory is worn out, or a pulse that was tallied for any line showed a fault, and otherwise with 0.
+- Tested: the code agrees with the printed list, in each test of rule 8.
+
+Only tested: reading scenarios, telling the master the memory's size and where the hands were installed, the simulated station's timing and readings, passing each pulse on to its line's clocks, printing the log and the inspection list, passing the master's notes and tallies to the report, and which stations are refused.
 
 Ten years of 8 lines and 40 dials, with 100,000 outages, take about 4 seconds.

@@ -68,6 +68,10 @@ fn install(given: Scenario) -> Settings fails Refusal {
 
 // Returns whether anything needs inspection.
 fn run(options: Options) -> Bool {
+  claim if succeeds {
+    last Report.needs_inspection(_) returned is_needed and is_needed == result
+  }
+
   given = read_scenario(options.file)
   settings = install(given)
   groups = settings.timetable.groups.size.with_noun("group", "groups")
@@ -81,6 +85,11 @@ fn run(options: Options) -> Bool {
 }
 
 fn main() -> u8 {
+  // A run that finishes exits with 1 if its report needs inspection, and otherwise with 0.
+  claim every Report.needs_inspection(_) returned is_needed {
+    result == if is_needed { 1 } else { 0 }
+  }
+
   options = cli.read<Options>("pulse-master") catch e { return cli.report(e) }
   needs_inspection = run(options) catch e {
     return io.report(2, "pulse-master: {system.unquoted_line(e.message)}")

@@ -121,6 +121,11 @@ fn LineReport.fault_text(self, fault: Fault) -> Text {
 }
 
 pub fn Report.needs_inspection(self) -> Bool {
+  // A worn memory is enough, and so is one spoiled pulse on any line. Nothing else is.
+  claim result
+    == (@memory_wore_out is not none
+      or @lines.any(line => line.pulses.any(pulse => pulse.shown is not none)))
+
   @memory_wore_out is not none or @lines.any(line => not line.findings.is_empty())
 }
 
