@@ -73,7 +73,7 @@ The numbers are those of the rules in NOTES.md. The proofs cover the master one 
 
 **9. The exit code is 1 exactly when something is on the list.**
 - Proved: a run that finishes exits with 1 if the log said that the memory is worn out, or a pulse that was tallied for any line showed a fault, and otherwise with 0.
-- Tested: the code agrees with the printed list, in each test of rule 8.
+- Tested: the exit code agrees with the printed list, in each test of rule 8.
 
 Only tested: reading scenarios, telling the master the memory's size and where the hands were installed, the simulated station's timing and readings, passing each pulse on to its line's clocks, printing the log and the inspection list, passing the master's notes and tallies to the report, and which stations are refused.
 

@@ -452,7 +452,8 @@ test "a worn memory alone gives exit 1, and is listed with when it first failed"
   })
 }
 
-// What the station says of its own pulses. It tells when each whole one on this line began.
+// Returns when each of this line's whole pulses began, by the station's record and not the
+// master's.
 fn whole_pulses(log: Log, track: Track) -> List<Moment> {
   var starts = List<Moment>()
   for (moment, event) in log.entries {
@@ -497,9 +498,9 @@ fn expect_list(input: Str, list: Str) {
     == if list.is_empty() { (0, "Nothing needs inspection.\n") } else { (1, "To inspect:\n{list}") }
 }
 
-fn expect_exact_list(mishaps: [Mishap], memory: Str = "") {
+fn expect_exact_list(mishaps: [Mishap], statements: Str = "") {
   troubles = mishaps.map(mishap => mishap.text()).join("\n")
-  input = "run @ 06:00 for 10m\n{lines}\n{memory}\n{troubles}".replace("@", "1970-01-01")
+  input = "run @ 06:00 for 10m\n{lines}\n{statements}\n{troubles}".replace("@", "1970-01-01")
   given = scenario.parse(input)
   var log = Log {}
   _ = with Logbook = edit log { simulation.run(given, simulation.install(given)) }
@@ -528,7 +529,9 @@ test "a memory that wears out is listed first, with or without faults and outage
   mishaps: Mishaps,
   writes: ShortLife,
 ) with scenarios {
-  with_tool(() => expect_exact_list(mishaps, memory: "memory 22 bytes {writes} writes"))
+  // After the late outage, a memory that's worn out already is logged again.
+  statements = "memory 22 bytes {writes} writes\noutage @ 06:09:30 for 1s"
+  with_tool(() => expect_exact_list(mishaps, statements))
 }
 
 test "any three minutes of faults are counted right, whatever comes between them" with scenarios {
