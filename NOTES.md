@@ -8,11 +8,14 @@ None.
 2. A line hurries or waits, whichever shows the right time sooner.
 3. The pulses that are on together never draw more than the supply's limit, even into a short.
 4. A power cut, even in the middle of a save, never makes the master forget where the hands are.
-5. No part of the memory wears out long before the rest, even if saves are cut again and again. Rule 4 comes first, so the slot that holds the newest record takes no wear until another save finishes. The one exception is a series of cuts that leave no trace, which wears one slot. With 120 such cuts, a 1024-byte, 100-write memory lost under 1% of its life.
+5. No part of the memory wears out long before the rest, even if saves are cut again and again. Rule 4 comes first, so the slot that holds the newest record takes no wear until another save finishes. The one exception is a series of cuts that leave no trace, which wears one slot. The cost is that one slot.
 6. A short, a broken wire or a missing clock that spoils a whole pulse is reported, and a healthy line never is. A pulse that's cut off by an outage gives no reading and is repeated, so a fault that meets only that pulse isn't reported.
 7. No dial is dropped from a scenario because its name has a `#`.
-8. The inspection list has exactly the faults that whole pulses showed, on every line, each with its true count and first time.
+8. The inspection list has exactly what's outstanding. On every line, that's the faults that whole pulses showed since it was last signed off, each with its true count and first time since then. The memory is on it just if the one fitted last has worn out, with the first time that it did.
 9. A run exits with 1 exactly when the list has a line or the memory on it.
+10. A dial that has fallen out of step with its line keeps that line on the inspection list until a visit has set it.
+11. Once its line is signed off, no dial gains or loses a step until one is next unplugged, whenever the visit came.
+12. Replacing the memory never loses where the hands are.
 
 ## Other rules
 - The master has a battery clock that's always right. Times have no zone and no summer time.
@@ -20,18 +23,33 @@ None.
 - A clock needs no rest between steps. A group is pulsed as soon as those before it are done, so a hurrying line's steps can be just 0.55 s apart.
 - Each line, heaviest first, goes in the first group with room. That isn't always the fewest groups, so a station may hurry more slowly than it could, or be refused though it could work.
 - A line needs one coil's current to spare, or a short would look like a healthy line. A station without that is refused.
-- The clocks stop when the memory wears out, since steps that weren't saved would be forgotten in the next outage.
+- The clocks stop when the memory wears out, since steps that weren't saved would be forgotten in the next outage. They go again when it's replaced.
 - Only a restart that finds a half-written slot picks a new place in the ring. A cut that leaves its byte as it was leaves no trace.
 - A memory of two slots is accepted, though every cut save then lands on the same one.
 - Records have no checksum, so a byte that decayed could set a line wrong unnoticed. A simulated one never does.
 - A save that has to pass over many worn slots can overrun its beat. A hurrying line then loses that beat, and the log gives a new time if it will be right in a later minute.
 - The last pulse is repeated at every power-on, including the first, in a beat of its own. Plans are made in the next beat.
 - A fault during any part of a pulse counts for the whole pulse. One that meets no pulse goes unnoticed, and does no harm. If several meet one pulse, a break hides a short, and either hides a missing clock.
-- A fault is logged when it appears or changes, and again after an outage. It stays on the inspection list even if it clears. Each number of missing clocks is a fault of its own, and a fault's time is when its pulse ended.
+- A fault is logged when it appears or changes, and again after an outage. It stays on the inspection list until its line is signed off, even if it clears. Each number of missing clocks is a fault of its own, and a fault's time is when its pulse ended.
 - A line goes on when only some of its clocks answer. The current shows how many are missing but not which, so the whole line is listed for inspection.
 - A line whose clocks are all unplugged reads as open, so it's held and loses nothing.
-- A clock that was unplugged while others went on stays slow. Nobody resets it during a run.
+- A clock that was unplugged while others went on stays slow until a visit sets it.
 - A dial that's wrong at the end only because of an outage shows in the table of dials, but doesn't need inspection.
 - A beat that starts by the end of the run is finished. An outage or a fault that begins after the end is ignored. Each run begins with a blank memory.
 - White space is ASCII's, both between words and before a comment. A no-break space is part of a name, so a `#` after one is refused.
 - A current is from 1 to 1,000,000 mA, and a run has to end by the year 9999. The log's timestamps stop there too, even if the last beat runs over.
+
+### Visits
+- A visit takes no time and needs no power. It repairs no fault, and changes no pulse and nothing that the master logs.
+- The lineman sets each plugged-in dial to the position of the line's last pulse that got through: one that wasn't cut, and read as neither a short nor an open line. Before any, that's the line's starting hands. This may set a dial back. Each dial that he moves is logged, in the order declared.
+- If the line is shorted, broken or has a dial unplugged at that moment, it's still faulty and its findings stay. Otherwise it's signed off. A fault that ends at that very moment is over, and one that begins then has begun.
+- After a signing off, faults are counted and timed afresh, even if no healthy pulse came between. The master knows nothing of the visit, so such a fault can be listed without being logged again.
+- If a pulse is on the line, even one that starts at that very moment, the visit happens when the pulse ends or is cut, and is logged and judged then. It waits again if the line's next pulse starts just then.
+- A visit comes after all else at its moment. Visits at one moment go in the order that their lines were declared.
+- A visit whose given time is before the run's start or after its end is ignored. One that a pulse puts off until after the end still happens.
+
+### Replacing the memory
+- The master is switched off for the whole time, which is an outage in every way.
+- A blank memory of the same size and rating goes in at the end of that time, unless that moment is before the run's start or after its end. The log gives the old one's most worn byte, ahead of any `power on` at that moment. Two replacements that end together fit two memories.
+- The master goes on from the positions that a restart would have found in the old memory. Carrying them over takes no time and no writes, and they outlast outages and replacements that come before the first save.
+- The summary's `Memory:` line is about the one fitted last.
