@@ -154,6 +154,7 @@ fn DraftLine.install(self, name: Str, run: Span) -> Wire {
     name,
     coil: @coil,
     clocks,
+    position: hands,
     shorts: troubles_of(run, @shorts),
     breaks: troubles_of(run, @breaks),
   }

@@ -9,7 +9,7 @@ pub fn install(scenario: Scenario) -> Settings {
   claim if succeeds { result.timetable.supply == scenario.supply }
   claim if succeeds { result.loads == scenario.wires.map(wire => wire.load()) }
 
-  lines = scenario.wires.map(wire => (wire.load(), wire.clocks[0].hands))
+  lines = scenario.wires.map(wire => (wire.load(), wire.position))
   Settings(lines, scenario.supply, scenario.memory.size)
 }
 

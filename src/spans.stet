@@ -25,6 +25,10 @@ pub fn Spans.current_or_next(self, time: Moment) -> Span? {
   @spans.get(@spans.partition_point(span => span.end <= time))
 }
 
+pub fn Spans.has(self, time: Moment) -> Bool {
+  @current_or_next(time) is some(span) and span.start <= time
+}
+
 pub fn Spans.overlaps(self, start: Moment, end: Moment) -> Bool {
   @current_or_next(start) is some(span) and span.start < end
 }

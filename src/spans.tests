@@ -16,3 +16,9 @@ test "overlaps agrees with a look at every span" (pairs: List<(Second, Second)>,
   expect Spans(given).overlaps(at(start), at(end))
     == given.any(one => one.start < at(end) and at(start) < one.end)
 }
+
+test "a span has its start, and not its end" {
+  spans = Spans([span(10, 20), span(20, 22), span(30, 40)])
+  second = each(0..50)
+  expect spans.has(at(second)) == (10 <= second < 22 or 30 <= second < 40)
+}

@@ -95,9 +95,10 @@ pub Station is Wires {
   fn send(edit self, pulses: [Pulse], length: Duration) fails PowerOff {
     cut = @cut_by(@time + length)
     end = cut else (@time + length)
+    is_cut = cut is not none
     var total = 0
     for pulse in pulses {
-      drawn = @wires[pulse.line].drive(pulse.polarity, pulse.limit, @time, end)
+      drawn = @wires[pulse.line].drive(pulse.polarity, pulse.limit, @time, end, is_cut)
       @readings[pulse.line] = drawn
       total += drawn
       Logbook.note(@time, :line(pulse.line, :pulsed(pulse.polarity, drawn)))
@@ -106,7 +107,7 @@ pub Station is Wires {
     if total > @supply { panic("the master overloaded the supply") }
     @peak_current = max(@peak_current, total)
 
-    if cut is not none {
+    if is_cut {
       for pulse in pulses {
         Logbook.note(end, :line(pulse.line, :interrupted(pulse.polarity, end - @time)))
       }

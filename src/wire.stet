@@ -40,8 +40,20 @@ fn Movement.energize(edit self, polarity: Polarity, length: Duration) {
   @hands = (@hands + 1) % 720
 }
 
-pub data Wire { name: Text, coil: Rating, clocks: List<Movement>, shorts: Spans, breaks: Spans }
-  where 1 <= clocks.size <= current.max_clocks
+// The armature is set with the hands, or the clock could miss its next pulse or step on a repeat.
+fn Movement.set(edit self, hands: Position) {
+  @hands = hands
+  @last_polarity = dial.polarity(hands)
+}
+
+pub data Wire {
+  name: Text,
+  coil: Rating,
+  clocks: List<Movement>,
+  position: Position,  // that of the last pulse that got through, or else the starting hands
+  shorts: Spans,
+  breaks: Spans,
+} where 1 <= clocks.size <= current.max_clocks
 
 pub fn Wire.load(self) -> Load { Load { clocks: @clocks.size, coil: @coil } }
 
@@ -53,6 +65,7 @@ pub fn Wire.drive(
   limit: Milliamps,
   start: Moment,
   end: Moment,
+  is_cut: Bool = false,
 ) -> Milliamps {
   // Whatever is wrong with it, a line stays within the limit that's set for its load.
   claim if limit >= (old self).load().limit() { result <= limit }
@@ -69,5 +82,27 @@ pub fn Wire.drive(
     drawn += @coil
   }
 
+  // Only a repeat has the same polarity as the last pulse that got through.
+  got_through = not is_cut and drawn > 0
+  if got_through and polarity != dial.polarity(@position) { @position = dial.next(@position) }
   drawn
+}
+
+// The hands of the clock at this place on the line were moved.
+pub data Adjustment { place: Size, from: Position, to: Position }
+
+// Sets each plugged-in dial to the line's position, and returns those that it had to move.
+pub fn Wire.set_dials(edit self, time: Moment) -> List<Adjustment> {
+  var moved = List<Adjustment>()
+  for place, edit clock in @clocks {
+    if clock.hands == @position or clock.unplugged.has(time) { continue }
+    moved.push(Adjustment { place, from: clock.hands, to: @position })
+    clock.set(@position)
+  }
+
+  moved
+}
+
+pub fn Wire.is_faulty(self, time: Moment) -> Bool {
+  @shorts.has(time) or @breaks.has(time) or @clocks.any(clock => clock.unplugged.has(time))
 }

@@ -10,7 +10,7 @@ fn three_clocks(unplugged: Spans = Spans([])) -> Wire {
     Movement("b", 1, 719, unplugged),
     Movement("c", 2, 719, Spans([])),
   ]
-  Wire { name: "up", coil: 10, clocks, shorts: Spans([]), breaks: Spans([]) }
+  Wire { name: "up", coil: 10, clocks, position: 719, shorts: Spans([]), breaks: Spans([]) }
 }
 
 fn Wire.hands(self) -> List<Position> { @clocks.map(clock => clock.hands) }
@@ -48,4 +48,43 @@ test "an unplugged clock draws nothing, and is left behind" {
   var wire = three_clocks(unplugged: first_minute())
   expect wire.drive(:positive, 40, noon, noon + 500ms) == 20
   expect wire.hands() == [0, 719, 0]
+}
+
+test "the line's position moves with a pulse that gets through, and not with its repeat" {
+  var wire = three_clocks(unplugged: each(Spans([]), first_minute()))
+  for (polarity, position) in [(Polarity.negative, 719), (:positive, 0), (:positive, 0)] {
+    _ = wire.drive(polarity, 40, noon, noon + 500ms)
+    expect wire.position == position
+  }
+}
+
+test "a pulse doesn't get through a short, a break or a line with no clocks" {
+  var wire = each(
+    Wire { ..three_clocks(), shorts: first_minute() },
+    Wire { ..three_clocks(), breaks: first_minute() },
+    Wire { ..three_clocks(), clocks: [Movement("a", 0, 719, first_minute())] },
+  )
+
+  _ = wire.drive(:positive, 40, noon, noon + 500ms)
+  expect wire.position == 719
+  expect wire.is_faulty(noon) and not wire.is_faulty(noon + 1m)
+}
+
+test "a dial is set once it's plugged in, and then steps with the others" {
+  var wire = three_clocks(unplugged: first_minute())
+  _ = wire.drive(:positive, 40, noon, noon + 500ms)
+  expect wire.set_dials(noon + 59s) == [] and wire.is_faulty(noon + 59s)
+  expect wire.set_dials(noon + 1m) == [Adjustment { place: 1, from: 719, to: 0 }]
+  _ = wire.drive(:negative, 40, noon + 1m, noon + 1m + 500ms)
+  expect wire.hands() == [1, 1, 1]
+}
+
+test "dials that stepped in a cut pulse are set back, and its repeat steps them again" {
+  (length, stepped) = each((200ms, 2), (500ms, 3))
+  var wire = three_clocks()
+  _ = wire.drive(:positive, 40, noon, noon + length, is_cut: true)
+  expect wire.set_dials(noon + 1m)
+    == List.filled_by(stepped, place => Adjustment { place, from: 0, to: 719 })
+  _ = wire.drive(:positive, 40, noon + 1h, noon + 1h + 500ms)
+  expect wire.hands() == [0, 0, 0]
 }
