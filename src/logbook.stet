@@ -1,6 +1,7 @@
 // What the master and the simulated station write in the stationmaster's log.
 import ./current { Fault, Milliamps }
 import ./dial { Lag, Polarity, Position }
+import ./wire { Adjustment }
 
 pub type Event = power_on | power_failed | memory_worn_out | line(Size, LineEvent)
 
@@ -13,6 +14,7 @@ pub type LineEvent =
   | right(Position)
   | faulty(Fault, drawn: Milliamps)
   | healthy
+  | dial_set(Adjustment)
 
 pub port Logbook {
   note(time: Moment, event: Event)

@@ -13,7 +13,7 @@ data WholePulse { ended: Moment, shown: Fault? }
 
 type LineReport {
   name: Text,
-  clocks: Size,
+  dials: List<Text>,
   findings: Map<Fault, Finding> = Map(),
   last_shown: Fault? = none,  // unlike the master's own, this outlasts an outage
   pulses: ProofOnly<List<WholePulse>> = proof_only([]),
@@ -42,7 +42,8 @@ pub fn Report.new(wires: [Wire], shows_pulses: Bool) -> Report {
   claim result.lines.size == wires.size and result.lines.all(line => line.pulses.is_empty())
   claim result.memory_wore_out is none
 
-  lines = wires.map(wire => LineReport { name: wire.name, clocks: wire.clocks.size })
+  lines =
+    wires.map(wire => LineReport { name: wire.name, dials: wire.clocks.map(clock => clock.name) })
   Report { lines, shows_pulses }
 }
 
@@ -109,6 +110,8 @@ fn LineReport.describe(self, event: LineEvent) -> Text {
       "FAULT: {@fault_text(fault)} ({drawn} mA); {action}"
     }
     :healthy => "current is normal again"
+    :dial_set(moved) =>
+      "{@dials[moved.place]} set from {dial.text(moved.from)} to {dial.text(moved.to)}"
   }
 }
 
@@ -116,7 +119,7 @@ fn LineReport.fault_text(self, fault: Fault) -> Text {
   match fault {
     :short => "short circuit"
     :open => "no clock answers"
-    :missing(count) => "{count} of {@clocks} clocks missing"
+    :missing(count) => "{count} of {@dials.size} clocks missing"
   }
 }
 
@@ -137,7 +140,7 @@ pub fn Report.summary(self, station: Station) -> Text {
     Supply: {station.peak_current} mA at most, of {station.supply} mA.
     Memory: {worst_wear} of {station.chip.endurance.with_commas()} writes used on the most worn byte.
 
-    {@inspection_list(station.wires)}
+    {@inspection_list()}
     """
 }
 
@@ -156,7 +159,7 @@ fn dial_table(station: Station) -> Text {
 }
 
 // This has only what the master found. A current can't tell one dial on a line from another.
-fn Report.inspection_list(self, wires: [Wire]) -> Text {
+fn Report.inspection_list(self) -> Text {
   if not @needs_inspection() { return "Nothing needs inspection." }
 
   var list = "To inspect:"
@@ -164,9 +167,9 @@ fn Report.inspection_list(self, wires: [Wire]) -> Text {
     list.add("\n  the memory, and then every dial\n    worn out at {timestamp(moment)}")
   }
 
-  for index, line in @lines {
+  for line in @lines {
     if line.findings.is_empty() { continue }
-    list.add("\n  {line.name}: {wires[index].clocks.map(clock => clock.name).join(", ")}")
+    list.add("\n  {line.name}: {line.dials.join(", ")}")
     for fault, finding in line.findings {
       when = if finding.times == 1 { "at" } else { "{finding.times} times, first at" }
       list.add("\n    {line.fault_text(fault)} {when} {timestamp(finding.first_seen)}")

@@ -10,12 +10,15 @@ pub type MemorySize = Int where 1 <= it <= 65_536
 
 pub data MemoryRating { size: MemorySize = 1024, endurance: Int = 100_000 }
 
+pub data Visit { time: Moment, line: Size }
+
 pub data Scenario {
   run: Span,
   supply: Rating,
   memory: MemoryRating,
   wires: List<Wire>,
   outages: Spans,
+  visits: List<Visit>,
 }
 
 pub data Invalid { line_number: Int?, message: Text }
@@ -29,6 +32,7 @@ data DraftLine {
   hands: Position? = none,
   shorts: List<Span> = [],
   breaks: List<Span> = [],
+  visits: List<Moment> = [],
 }
 
 data Draft {
@@ -49,6 +53,7 @@ table Keyword | form: Str {
   short       | "short LINE DATE TIME for LENGTH"
   open        | "open LINE DATE TIME for LENGTH"
   unplug      | "unplug LINE DIAL DATE TIME for LENGTH"
+  visit       | "visit LINE DATE TIME"
 }
 
 pub fn parse(text: Str) -> Scenario fails Invalid {
@@ -66,6 +71,7 @@ pub fn parse(text: Str) -> Scenario fails Invalid {
     memory: draft.memory else MemoryRating {},
     wires: draft.lines.map((name, line) => line.install(name, run)),
     outages: troubles_of(run, draft.outages),
+    visits: draft.visits(run),
   }
 }
 
@@ -114,6 +120,7 @@ fn Draft.add(edit self, line: Str) {
         else fail Mistake { message: "{name} has no dial named {dial_name}" }
       unplugged.push(parse_span(date, clock, length))
     }
+    (:visit, [name, date, clock]) => @line(name).visits.push(parse_moment(date, clock))
     else => fail Mistake { message: "expected `{keyword.form}`" }
   }
 }
@@ -143,6 +150,15 @@ fn Draft.line(self, name: Str) -> edit DraftLine fails Mistake {
   @lines.get(name) else fail Mistake { message: "no line named {name} comes before this" }
 }
 
+fn Draft.visits(self, run: Span) -> List<Visit> {
+  var visits = List<Visit>()
+  for index, moments in @lines.map((_, line) => moments_of(run, line.visits)) {
+    for moment in moments { visits.push(Visit { time: moment, line: index }) }
+  }
+
+  visits
+}
+
 fn DraftLine.install(self, name: Str, run: Span) -> Wire {
   hands = @hands else dial.position_at(run.start)
   var clocks = List<Movement>()
@@ -165,6 +181,11 @@ fn troubles_of(run: Span, given: [Span]) -> Spans {
   Spans(given.filter(span => span.start <= run.end))
 }
 
+// Unlike another span, a run includes its end.
+fn moments_of(run: Span, given: [Moment]) -> List<Moment> {
+  given.filter(moment => run.start <= moment <= run.end)
+}
+
 fn set_once<T>(edit setting: T?, take value: T, name: Str) {
   if setting is not none { fail Mistake { message: "`{name}` is given twice" } }
   setting = value
@@ -177,12 +198,16 @@ fn check_name(name: Str) {
   }
 }
 
-fn parse_span(date: Str, clock: Str, length: Str) -> Span {
+fn parse_moment(date: Str, clock: Str) -> Moment {
   day = time.Date.parse(date) else fail expected("a date such as 2027-01-08", date)
   time_of_day =
     time.TimeOfDay.parse(clock) else fail expected("a time such as 06:00 or 06:00:00.250", clock)
 
-  start = day.at(time_of_day)
+  day.at(time_of_day)
+}
+
+fn parse_span(date: Str, clock: Str, length: Str) -> Span {
+  start = parse_moment(date, clock)
   if time.parse_duration(length) is some(duration) and start < start + duration {
     return Span { start, end: start + duration }
   }

@@ -13,6 +13,7 @@ const every_statement = """
   short up 2027-01-09 01:00 for 90s
   open down 2027-01-09 02:00 for 5m
   unplug up south 2027-01-09 03:00 for 1h
+  visit down 2027-01-09 04:00
   """
 
 fn at(text: Str) -> Moment { time.parse(text) else panic("not a time") }
@@ -30,6 +31,7 @@ test "every kind of statement" {
   expect down.coil == 20 and down.clocks[0].hands == 350
   expect up.shorts.current_or_next(scenario.run.start)?.end == at("2027-01-09T01:01:30Z")
   expect down.breaks.current_or_next(scenario.run.start)?.end == at("2027-01-09T02:05:00Z")
+  expect scenario.visits == [Visit { time: at("2027-01-09T04:00:00Z"), line: 1 }]
 }
 
 test "a file from Windows, with the usual memory" {
@@ -60,7 +62,15 @@ test complaint {
   "outage 2027-01-08 24:00 for 1h"         => "4: expected a time such as 06:00 or 06:00:00.250, but found 24:00"
   "outage 2027-01-08 06:00 for 0s"         => "4: expected a length above zero, such as 90s, 2h10m or 7d, but found 0s"
   "unplug up east 2027-01-08 06:00 for 1h" => "4: up has no dial named east"
-  "snow"                                   => "4: expected one of run, supply, memory, line, hands, outage, short, open, unplug, but found snow"
+  "visit down 2027-01-08 18:05"            => "4: no line named down comes before this"
+  "visit up 2027-01-08 18:05 for 1m"       => "4: expected `visit LINE DATE TIME`"
+  "visit up 2027-01-08 6pm"                => "4: expected a time such as 06:00 or 06:00:00.250, but found 6pm"
+  "snow"                                   => "4: expected one of run, supply, memory, line, hands, outage, short, open, unplug, visit, but found snow"
+}
+
+test "a visit counts from the run's start to its end, and may be given twice" {
+  (clock, count) = each(("17:59:59.999", 0), ("18:00", 2), ("19:00", 2), ("19:00:00.001", 0))
+  expect parse(smallest + "visit up 2027-01-08 {clock}\n".repeat(2)).visits.size == count
 }
 
 test "a scenario needs a run, a supply and a line" {

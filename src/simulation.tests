@@ -406,3 +406,30 @@ test "however long saves take, the log is true and the dials end up right" (
   for line in 0..3 { run.expect_true_log(line) }
   expect run.all_show(420)
 }
+
+// Returns when a visit to `up` at this time sets the dial that's left behind in the first minutes.
+fn time_of_visit(clock: Str, troubles: Str = "") -> Duration? {
+  run = outcome("5m", "unplug up a @ 06:00:30 for 2m\nvisit up @ {clock}\n{troubles}")
+  run.events(0).first_where(((_, event)) => event is :dial_set(_)).map(((time, _)) => time - six)
+}
+
+test "a visit waits for a pulse on its own line, and not for a save or another line's pulse" {
+  // The save ends at 44 ms, and the pulse on `down` at 544 ms.
+  for ms in 0..1100 {
+    expected = if 544 <= ms < 1044 { 1044 } else { ms }
+    expect time_of_visit("06:04:0{ms / 1000}.{(ms % 1000).zero_pad(3)}") == 4m + 1ms * expected
+  }
+}
+
+test "a visit that waits for a pulse is made when that's cut, and needs no power" {
+  outage = "outage @ 06:04:00.700 for 1h"
+  expect time_of_visit("06:04:00.600", outage) == 4m + 700ms
+  expect time_of_visit("06:05", outage) == 5m
+}
+
+test "a visit at the very end of a run is made, even if it has to wait for a pulse" {
+  expect time_of_visit("06:05") == 5m
+
+  run = outcome("240.6s", "unplug up a @ 06:00:30 for 2m\nvisit up @ 06:04:00.600")
+  expect run.all_show(364)
+}

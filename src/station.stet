@@ -1,9 +1,10 @@
-// The simulated station. It provides the master's devices, keeps the time and cuts the power.
+// The simulated station. It provides the master's devices, keeps the time, cuts the power and lets
+// the lineman in.
 import ./chip { Chip }
 import ./current { Milliamps }
 import ./hardware { Eeprom, PowerOff, Pulse, Timer, Wires }
 import ./logbook { Logbook }
-import ./scenario { Scenario }
+import ./scenario { Scenario, Visit }
 import ./spans { Span, Spans }
 import ./wire { Wire }
 
@@ -15,8 +16,10 @@ pub type Station {
   pub readonly end: Moment,
   time: Moment,
   outages: Spans,
-  next_outage: Span?,  // the one that has cut the power, if it's off
+  next_outage: Span?,   // the one that has cut the power, if it's off
+  visits: Heap<Visit>,  // those that are still to come
   readings: List<Milliamps>,
+  pulse_ends: List<Moment>,  // when each line's latest pulse ends, or is cut
   is_over: Bool = false,
 }
 
@@ -29,14 +32,40 @@ pub fn Station.new(scenario: Scenario) -> Station {
     time: scenario.run.start,
     outages: scenario.outages,
     next_outage: none,
+    visits: Heap.of(scenario.visits, comes_first),
     readings: List.filled(scenario.wires.size, Milliamps(0)),
+    pulse_ends: List.filled(scenario.wires.size, scenario.run.start),
+  }
+}
+
+fn comes_first(one: Visit, other: Visit) -> Bool { (one.time, one.line) < (other.time, other.line) }
+
+// This is the only way that time passes. A visit comes after all else at its moment, so it isn't
+// made until that moment is left behind.
+fn Station.advance_to(edit self, time: Moment) {
+  while @visits.peek() is some(visit) and visit.time < time {
+    pulse_end = @pulse_ends[visit.line]
+    if visit.time < pulse_end {
+      @visits.replace_first(Visit { ..visit, time: pulse_end }, comes_first)
+    } else {
+      @visits.pop(comes_first)
+      @make_visit(visit)
+    }
+  }
+
+  @time = time
+}
+
+fn Station.make_visit(edit self, visit: Visit) {
+  for moved in @wires[visit.line].set_dials(visit.time) {
+    Logbook.note(visit.time, :line(visit.line, :dial_set(moved)))
   }
 }
 
 // Skips to the end of any outage. Returns false if the run ends first.
 pub fn Station.wait_for_power(edit self) -> Bool {
   if @outages.current_or_next(@time) is some(outage) and outage.start <= @time {
-    @time = outage.end
+    @advance_to(outage.end)
   }
 
   if @is_over or @time > @end { return false }
@@ -53,7 +82,7 @@ fn Station.cut_by(self, time: Moment) -> Moment? {
 }
 
 fn Station.cut_power(edit self, time: Moment) -> never {
-  @time = time
+  @advance_to(time)
   Logbook.note(time, :power_failed)
   fail PowerOff {}
 }
@@ -66,10 +95,11 @@ pub Station is Timer {
     if @cut_by(time) is some(cut) { @cut_power(cut) }
     if time > @end {
       @is_over = true
+      @advance_to(max(@time, time) + 1us)  // A visit may be waiting for the last beat to end.
       fail PowerOff {}
     }
 
-    @time = max(@time, time)
+    @advance_to(max(@time, time))
   }
 }
 
@@ -84,7 +114,7 @@ pub Station is Eeprom {
     }
 
     @chip.write(address, byte)
-    @time = done
+    @advance_to(done)
   }
 }
 
@@ -100,6 +130,7 @@ pub Station is Wires {
     for pulse in pulses {
       drawn = @wires[pulse.line].drive(pulse.polarity, pulse.limit, @time, end, is_cut)
       @readings[pulse.line] = drawn
+      @pulse_ends[pulse.line] = end
       total += drawn
       Logbook.note(@time, :line(pulse.line, :pulsed(pulse.polarity, drawn)))
     }
@@ -107,15 +138,15 @@ pub Station is Wires {
     if total > @supply { panic("the master overloaded the supply") }
     @peak_current = max(@peak_current, total)
 
+    length_sent = end - @time
+    @advance_to(end)
     if is_cut {
       for pulse in pulses {
-        Logbook.note(end, :line(pulse.line, :interrupted(pulse.polarity, end - @time)))
+        Logbook.note(end, :line(pulse.line, :interrupted(pulse.polarity, length_sent)))
       }
 
       @cut_power(end)
     }
-
-    @time = end
   }
 
   fn reading(self, line: Size) -> Milliamps { @readings[line] }
