@@ -15,6 +15,8 @@ pub type LineEvent =
   | faulty(Fault, drawn: Milliamps)
   | healthy
   | dial_set(Adjustment)
+  | still_faulty
+  | signed_off
 
 pub port Logbook {
   note(time: Moment, event: Event)
@@ -22,4 +24,7 @@ pub port Logbook {
   // Takes what one whole pulse showed, for the inspection list. The notes can't serve for that: an
   // outage makes the master forget a fault, so it's noted again if it lasts, and not if it clears.
   tally(time: Moment, line: Size, shown: Fault?)
+
+  // Takes a line off the inspection list, and starts its tally afresh.
+  sign_off(line: Size)
 }

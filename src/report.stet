@@ -16,7 +16,7 @@ type LineReport {
   dials: List<Text>,
   findings: Map<Fault, Finding> = Map(),
   last_shown: Fault? = none,  // unlike the master's own, this outlasts an outage
-  pulses: ProofOnly<List<WholePulse>> = proof_only([]),
+  pulses: ProofOnly<List<WholePulse>> = proof_only([]),  // since it was last signed off
 }
   claim @last_shown == @pulses.last()?.shown
 
@@ -84,6 +84,19 @@ pub Report is Logbook {
       line.findings.get_or_insert(fault, Finding { first_seen: moment }).times += 1
     }
   }
+
+  fn sign_off(edit self, index: Size) {
+    // The line's pulses so far no longer count, and the rest of the list stays.
+    claim @lines.size == old @lines.size and @memory_wore_out == old @memory_wore_out
+    claim every at, line in old @lines {
+      if at == index { @lines[at].pulses.is_empty() } else { identical(@lines[at], line) }
+    }
+
+    edit line = @lines[index]
+    line.pulses = proof_only([])
+    line.last_shown = none
+    line.findings.clear()
+  }
 }
 
 fn Report.describe(self, event: Event) -> Text {
@@ -112,6 +125,8 @@ fn LineReport.describe(self, event: LineEvent) -> Text {
     :healthy => "current is normal again"
     :dial_set(moved) =>
       "{@dials[moved.place]} set from {dial.text(moved.from)} to {dial.text(moved.to)}"
+    :still_faulty => "visited; still faulty"
+    :signed_off => "visited; signed off"
   }
 }
 
@@ -124,7 +139,8 @@ fn LineReport.fault_text(self, fault: Fault) -> Text {
 }
 
 pub fn Report.needs_inspection(self) -> Bool {
-  // A worn memory is enough, and so is one spoiled pulse on any line. Nothing else is.
+  // A worn memory is enough, and so is one spoiled pulse on any line since it was signed off.
+  // Nothing else is.
   claim result
     == (@memory_wore_out is not none
       or @lines.any(line => line.pulses.any(pulse => pulse.shown is not none)))

@@ -57,8 +57,16 @@ fn Station.advance_to(edit self, time: Moment) {
 }
 
 fn Station.make_visit(edit self, visit: Visit) {
-  for moved in @wires[visit.line].set_dials(visit.time) {
+  edit wire = @wires[visit.line]
+  for moved in wire.set_dials(visit.time) {
     Logbook.note(visit.time, :line(visit.line, :dial_set(moved)))
+  }
+
+  if wire.is_faulty(visit.time) {
+    Logbook.note(visit.time, :line(visit.line, :still_faulty))
+  } else {
+    Logbook.note(visit.time, :line(visit.line, :signed_off))
+    Logbook.sign_off(visit.line)
   }
 }
 
