@@ -1,6 +1,9 @@
 // These tests run the real main on a simulated machine.
 import server/scenarios { CommandResult, run_command, start_command }
-import ./mishaps { Harm, Log, Mishap, Mishaps, Track, lines, spoiler }
+import ./mishaps {
+  Call, Calls, Harm, Log, Mishap, Mishaps, Track, expected_visits, last_sign_off, lines, script,
+  spoiler,
+}
 
 const storm: Str = embed "../examples/storm.txt"
 const storm_log: Str = embed "../examples/storm.expected"
@@ -454,19 +457,6 @@ test "a worn memory alone gives exit 1, and is listed with when it first failed"
   })
 }
 
-// Returns when each of this line's whole pulses began, by the station's record and not the
-// master's.
-fn whole_pulses(log: Log, track: Track) -> List<Moment> {
-  var starts = List<Moment>()
-  for (moment, event) in log.entries {
-    if event is not :line(index, detail) or index != Int(track) { continue }
-    if detail is :pulsed(_, _) { starts.push(moment) }
-    if detail is :interrupted(_, _) { _ = starts.pop() }
-  }
-
-  starts
-}
-
 fn moment_text(moment: Moment) -> Text {
   "1970-01-01 06:{(moment.seconds() / 60 % 60).zero_pad(2)}:"
     + "{(moment.seconds() % 60).zero_pad(2)}.{(moment.ms() % 1000).zero_pad(3)}"
@@ -500,8 +490,8 @@ fn expect_list(input: Str, list: Str) {
     == if list.is_empty() { (0, "Nothing needs inspection.\n") } else { (1, "To inspect:\n{list}") }
 }
 
-fn expect_exact_list(mishaps: [Mishap], statements: Str = "") {
-  troubles = mishaps.map(mishap => mishap.text()).join("\n")
+fn expect_exact_list(mishaps: [Mishap], statements: Str = "", calls: [Call] = []) {
+  troubles = script(mishaps, calls)
   input = "run @ 06:00 for 10m\n{lines}\n{statements}\n{troubles}".replace("@", "1970-01-01")
   given = scenario.parse(input)
   var log = Log {}
@@ -513,7 +503,9 @@ fn expect_exact_list(mishaps: [Mishap], statements: Str = "") {
   }
 
   for track in Track.all {
-    list.add(expected_entries(mishaps, track, whole_pulses(log, track)))
+    since = last_sign_off(expected_visits(mishaps, calls, log), track)
+    counted = log.pulses(track).filter(pulse => not pulse.is_cut and pulse.end > since)
+    list.add(expected_entries(mishaps, track, counted.map(pulse => pulse.start)))
   }
 
   expect_list(input, list)
@@ -523,6 +515,25 @@ test "the list has each series of whole pulses that show a fault, and nothing el
   mishaps: Mishaps,
 ) with scenarios {
   with_tool(() => expect_exact_list(mishaps))
+}
+
+test "after any visits, the list has just what each line has shown since it was signed off" (
+  mishaps: Mishaps,
+  calls: Calls,
+) with scenarios {
+  with_tool(() => expect_exact_list(mishaps, calls: calls))
+}
+
+test "a fault that returns just after a visit is listed afresh" with scenarios {
+  harm = each(Harm.short(:up), :open(:up), :unplug(:up, 0))
+  mishaps = [
+    Mishap { harm, from: (0, 2000), length: (1, 0) },
+    Mishap { harm, from: (1, 2200), length: (1, 0) },
+  ]
+
+  // The first ends at 2001 ms, and no pulse comes between the two.
+  call = Call { track: :up, minute: 1, offset: each(2000, 2001, 2199, 2200) }
+  with_tool(() => expect_exact_list(mishaps, calls: [call]))
 }
 
 type ShortLife = Int where 1 <= it <= 5

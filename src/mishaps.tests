@@ -24,9 +24,12 @@ pub Log is Logbook {
 pub type Minute = Int where 0 <= it < 4
 pub type Offset = Int where 0 <= it < 2400
 
+fn start_text(minute: Int, offset: Offset) -> Text {
+  "@ 06:0{minute}:0{offset / 1000}.{(offset % 1000).zero_pad(3)}"
+}
+
 pub fn span_text(from: (Minute, Offset), length: (Minute, Offset)) -> Text {
-  start = "06:0{from.0}:0{from.1 / 1000}.{(from.1 % 1000).zero_pad(3)}"
-  "@ {start} for {length.0 * 60_000 + length.1 + 1}ms"
+  "{start_text(from.0, from.1)} for {length.0 * 60_000 + length.1 + 1}ms"
 }
 
 pub table Track | coil: Int | dials: Str {
@@ -51,12 +54,17 @@ pub fn Mishap.text(self) -> Text {
   "{what} {span_text(@from, @length)}"
 }
 
+pub fn Mishap.start(self) -> Moment { six + 1m * @from.0 + 1ms * @from.1 }
+pub fn Mishap.end(self) -> Moment { @start() + 1m * @length.0 + 1ms * (@length.1 + 1) }
+
 // Returns what spoils a whole pulse that starts at this time, going by the mishaps alone.
 pub fn spoiler(mishaps: [Mishap], track: Track, pulse: Moment) -> Fault? {
+  fault_between(mishaps, track, pulse, pulse + 500ms)
+}
+
+fn fault_between(mishaps: [Mishap], track: Track, start: Moment, end: Moment) -> Fault? {
   harms = mishaps.filter_map(mishap => {
-    start = six + 1m * mishap.from.0 + 1ms * mishap.from.1
-    end = start + 1m * mishap.length.0 + 1ms * (mishap.length.1 + 1)
-    if start < pulse + 500ms and pulse < end { mishap.harm } else { none }
+    if mishap.start() < end and start < mishap.end() { mishap.harm } else { none }
   })
 
   var unplugged = Set<Int>()
@@ -68,4 +76,54 @@ pub fn spoiler(mishaps: [Mishap], track: Track, pulse: Moment) -> Fault? {
   if harms.has(:short(track)) { return :short }
   if unplugged.size == track.dials.size { return :open }
   if unplugged.size > 0 { :missing(unplugged.size) } else { none }
+}
+
+pub data Sent { start: Moment, end: Moment, is_cut: Bool = false }
+
+// Returns this line's pulses, by the station's record and not the master's.
+pub fn Log.pulses(self, track: Track) -> List<Sent> {
+  var pulses = List<Sent>()
+  for (moment, event) in @entries {
+    if event is not :line(index, detail) or index != Int(track) { continue }
+    if detail is :pulsed(_, _) { pulses.push(Sent { start: moment, end: moment + 500ms }) }
+    if detail is :interrupted(_, _) and edit pulses.last() is some(last) {
+      last.end = moment
+      last.is_cut = true
+    }
+  }
+
+  pulses
+}
+
+// A call for the lineman, which may come after the last mishap is over.
+pub type CallMinute = Int where 0 <= it < 8
+pub data Call { track: Track, minute: CallMinute, offset: Offset }
+pub type Calls = List<Call> where it.size <= 8
+
+// Returns the statements for these mishaps and calls.
+pub fn script(mishaps: [Mishap], calls: [Call]) -> Text {
+  visits = calls.map(call => "visit {call.track.name} {start_text(call.minute, call.offset)}")
+  (mishaps.map(mishap => mishap.text()) + visits).join("\n")
+}
+
+pub data Visited { time: Moment, track: Track, is_signed_off: Bool }
+
+// Works out the visits in their order, from the calls, the mishaps and when the pulses were on.
+pub fn expected_visits(mishaps: [Mishap], calls: [Call], log: Log) -> List<Visited> {
+  visits = calls.map(call => {
+    var time = six + 1m * call.minute + 1ms * call.offset
+    for pulse in log.pulses(call.track) {
+      if pulse.start <= time < pulse.end { time = pulse.end }
+    }
+
+    is_signed_off = fault_between(mishaps, call.track, time, time + 1us) is none
+    Visited { time, track: call.track, is_signed_off }
+  })
+
+  visits.sorted_by(visit => (visit.time, Int(visit.track)))
+}
+
+// Returns when the line was last signed off, or else when the run began.
+pub fn last_sign_off(visits: [Visited], track: Track) -> Moment {
+  visits.last_where(visit => visit.track == track and visit.is_signed_off)?.time else six
 }

@@ -3,7 +3,8 @@ import ./current { Fault, Milliamps }
 import ./dial
 import ./hardware { Pulse }
 import ./mishaps {
-  Harm, Log, Minute, Mishap, Mishaps, Offset, Track, lines, six, span_text, spoiler,
+  Call, Calls, Harm, Log, Minute, Mishap, Mishaps, Offset, Track, Visited, expected_visits,
+  last_sign_off, lines, script, six, span_text, spoiler,
 }
 
 data Outcome { station: Station, log: Log }
@@ -432,4 +433,73 @@ test "a visit at the very end of a run is made, even if it has to wait for a pul
 
   run = outcome("240.6s", "unplug up a @ 06:00:30 for 2m\nvisit up @ 06:04:00.600")
   expect run.all_show(364)
+}
+
+fn is_of_visit(event: Event) -> Bool {
+  event is :line(_, :dial_set(_) | :still_faulty | :signed_off)
+}
+
+// Expects the visits to be the model's, each after all else at its moment, and to change no more
+// of the log or the memory.
+fn Outcome.expect_visits(self, visits: [Visited], unvisited: Outcome) {
+  verdicts = @log.entries.filter_map(((time, event)) => {
+    if event is not :line(index, verdict) or verdict is not (:still_faulty | :signed_off) {
+      return none
+    }
+
+    Visited { time, track: Track.all[index], is_signed_off: verdict is :signed_off }
+  })
+
+  expect verdicts == visits
+  expect @log.entries.map(((time, event)) => (time, is_of_visit(event))).is_sorted()
+  expect @log.entries.filter(((_, event)) => not is_of_visit(event)) == unvisited.log.entries
+  expect @station.chip.writes == unvisited.station.chip.writes
+}
+
+// Expects each dial to end up right, unless it was out during or after its line's last visit. If
+// so, a whole pulse since the last signing off has to have shown it, to keep the line on the list.
+fn Outcome.expect_no_dial_lost(self, mishaps: [Mishap], visits: [Visited], right: Int) {
+  for track in Track.all {
+    last_visit = visits.last_where(visit => visit.track == track)?.time else six
+    signed_off = last_sign_off(visits, track)
+    for place, clock in @station.wires[Int(track)].clocks {
+      if clock.hands == right { continue }
+      expect mishaps.any(mishap => {
+        mishap.harm is :unplug(on, at)
+          and (on, at % track.dials.size) == (track, place)
+          and mishap.end() > last_visit
+      })
+
+      expect @log.pulses(track).any(pulse => {
+        not pulse.is_cut
+          and pulse.end > signed_off
+          and spoiler(mishaps, track, pulse.start) is some(:missing(_))
+      })
+    }
+  }
+}
+
+fn expect_good_visits(mishaps: [Mishap], calls: [Call]) {
+  run = outcome("10m", script(mishaps, calls))
+  unvisited = outcome("10m", script(mishaps, []))
+  visits = expected_visits(mishaps, calls, unvisited.log)
+  run.expect_visits(visits, unvisited)
+  run.expect_no_dial_lost(mishaps, visits, 370)
+}
+
+test "visits come when they should, disturb nothing, and leave no wrong dial off the list" (
+  mishaps: Mishaps,
+  calls: Calls,
+) {
+  expect_good_visits(mishaps, calls)
+}
+
+test "visits may come in any millisecond of a beat, even as it's cut or a fault comes or goes" {
+  trouble = each(Harm.outage, :short(:up), :open(:down), :unplug(:up, 1))
+  behind = Mishap { harm: :unplug(:up, 0), from: (0, 2000), length: (2, 0) }
+  for offset in 0..1100 {
+    mishap = Mishap { harm: trouble, from: (3, 700), length: (0, 99) }
+    calls = [Track.hall, :down, :up, :hall].map(track => Call { track, minute: 3, offset })
+    expect_good_visits([behind, mishap], calls)
+  }
 }
