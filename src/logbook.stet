@@ -3,7 +3,12 @@ import ./current { Fault, Milliamps }
 import ./dial { Lag, Polarity, Position }
 import ./wire { Adjustment }
 
-pub type Event = power_on | power_failed | memory_worn_out | line(Size, LineEvent)
+pub type Event =
+  | power_on
+  | power_failed
+  | memory_worn_out
+  | memory_replaced(worst_wear: Int, endurance: Int)
+  | line(Size, LineEvent)
 
 pub type LineEvent =
   | pulsed(Polarity, drawn: Milliamps)

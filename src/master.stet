@@ -9,10 +9,10 @@ import ./logbook { Logbook }
 import ./memory { Memory, WornOut }
 import ./timetable { Member, Timetable }
 
-// What the installer sets. It's fixed, and outlasts an outage.
+// What the installer sets. It outlasts an outage, and only changes when the memory is replaced.
 pub type Settings {
   pub readonly loads: List<Load>,
-  installed_hands: List<Position>,
+  installed_hands: List<Position>,  // where they stood when the memory was fitted
   pub readonly memory_size: Size,
   pub readonly timetable: Timetable,
 }
@@ -36,6 +36,12 @@ pub fn Settings.new(lines: [(Load, Position)], supply: Milliamps, memory_size: S
     memory_size,
     timetable: Timetable(loads.map(load => load.limit()), supply, memory.save_time(lines.size)),
   }
+}
+
+// Readies the master for a blank memory, by taking the positions that a restart would find in this
+// one. It's done with the power off, so no cut can come between the two.
+pub fn Settings.carry_over(edit self) {
+  @installed_hands = Memory.load(@memory_size, @installed_hands, Timer.now()).saved.hands
 }
 
 // All of this is lost when the power fails.

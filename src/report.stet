@@ -52,8 +52,11 @@ pub Report is Logbook {
     // Nothing in the log puts a fault on the inspection list, or takes one off.
     claim identical(@lines, old @lines)
 
-    // The memory is listed just when it has worn out, and keeps the time that it first did.
-    claim if old @memory_wore_out is none and event is :memory_worn_out {
+    // The memory is listed just when it has worn out, with the time that it first did, until it's
+    // replaced.
+    claim if event is :memory_replaced(_, _) {
+      @memory_wore_out is none
+    } else if old @memory_wore_out is none and event is :memory_worn_out {
       @memory_wore_out == moment
     } else {
       @memory_wore_out == old @memory_wore_out
@@ -62,6 +65,7 @@ pub Report is Logbook {
     if event is :line(_, :pulsed(_, _)) and not @shows_pulses { return }
     Console.print("{timestamp(moment)}  {@describe(event)}")
     if event is :memory_worn_out { @memory_wore_out = @memory_wore_out else moment }
+    if event is :memory_replaced(_, _) { @memory_wore_out = none }
   }
 
   fn tally(edit self, moment: Moment, index: Size, shown: Fault?) {
@@ -104,6 +108,8 @@ fn Report.describe(self, event: Event) -> Text {
     :power_on => "power on"
     :power_failed => "POWER FAILED"
     :memory_worn_out => "MEMORY WORN OUT; stopping every line"
+    :memory_replaced(worst_wear, endurance) =>
+      "memory replaced ({wear_text(worst_wear, endurance)})"
     :line(index, detail) => "{@lines[index].name}: {@lines[index].describe(detail)}"
   }
 }
@@ -149,12 +155,11 @@ pub fn Report.needs_inspection(self) -> Bool {
 }
 
 pub fn Report.summary(self, station: Station) -> Text {
-  worst_wear = station.chip.worst_wear().with_commas()
   """
     Dials at {timestamp(station.end)}:
     {dial_table(station)}
     Supply: {station.peak_current} mA at most, of {station.supply} mA.
-    Memory: {worst_wear} of {station.chip.endurance.with_commas()} writes used on the most worn byte.
+    Memory: {wear_text(station.chip.worst_wear(), station.chip.endurance)} on the most worn byte.
 
     {@inspection_list()}
     """
@@ -193,6 +198,10 @@ fn Report.inspection_list(self) -> Text {
   }
 
   list
+}
+
+fn wear_text(worst_wear: Int, endurance: Int) -> Text {
+  "{worst_wear.with_commas()} of {endurance.with_commas()} writes used"
 }
 
 fn error_text(lag: Lag) -> Text {

@@ -19,6 +19,7 @@ pub data Scenario {
   wires: List<Wire>,
   outages: Spans,
   visits: List<Visit>,
+  replacements: List<Moment>,  // when a blank memory goes in, which is in an outage or at its end
 }
 
 pub data Invalid { line_number: Int?, message: Text }
@@ -41,6 +42,7 @@ data Draft {
   memory: MemoryRating? = none,
   lines: Map<Text, DraftLine> = Map(),
   outages: List<Span> = [],
+  replacements: List<Moment> = [],
 }
 
 table Keyword | form: Str {
@@ -54,6 +56,7 @@ table Keyword | form: Str {
   open        | "open LINE DATE TIME for LENGTH"
   unplug      | "unplug LINE DIAL DATE TIME for LENGTH"
   visit       | "visit LINE DATE TIME"
+  replace     | "replace memory DATE TIME for LENGTH"
 }
 
 pub fn parse(text: Str) -> Scenario fails Invalid {
@@ -72,6 +75,7 @@ pub fn parse(text: Str) -> Scenario fails Invalid {
     wires: draft.lines.map((name, line) => line.install(name, run)),
     outages: troubles_of(run, draft.outages),
     visits: draft.visits(run),
+    replacements: moments_of(run, draft.replacements),
   }
 }
 
@@ -121,6 +125,11 @@ fn Draft.add(edit self, line: Str) {
       unplugged.push(parse_span(date, clock, length))
     }
     (:visit, [name, date, clock]) => @line(name).visits.push(parse_moment(date, clock))
+    (:replace, ["memory", date, clock, "for", length]) => {
+      switched_off = parse_span(date, clock, length)
+      @outages.push(switched_off)
+      @replacements.push(switched_off.end)
+    }
     else => fail Mistake { message: "expected `{keyword.form}`" }
   }
 }

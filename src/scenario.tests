@@ -14,6 +14,7 @@ const every_statement = """
   open down 2027-01-09 02:00 for 5m
   unplug up south 2027-01-09 03:00 for 1h
   visit down 2027-01-09 04:00
+  replace memory 2027-01-09 05:00 for 10m
   """
 
 fn at(text: Str) -> Moment { time.parse(text) else panic("not a time") }
@@ -32,6 +33,9 @@ test "every kind of statement" {
   expect up.shorts.current_or_next(scenario.run.start)?.end == at("2027-01-09T01:01:30Z")
   expect down.breaks.current_or_next(scenario.run.start)?.end == at("2027-01-09T02:05:00Z")
   expect scenario.visits == [Visit { time: at("2027-01-09T04:00:00Z"), line: 1 }]
+  expect scenario.replacements == [at("2027-01-09T05:10:00Z")]
+  expect scenario.outages.current_or_next(at("2027-01-09T00:00:00Z"))
+    == Span { start: at("2027-01-09T05:00:00Z"), end: at("2027-01-09T05:10:00Z") }
 }
 
 test "a file from Windows, with the usual memory" {
@@ -65,7 +69,9 @@ test complaint {
   "visit down 2027-01-08 18:05"            => "4: no line named down comes before this"
   "visit up 2027-01-08 18:05 for 1m"       => "4: expected `visit LINE DATE TIME`"
   "visit up 2027-01-08 6pm"                => "4: expected a time such as 06:00 or 06:00:00.250, but found 6pm"
-  "snow"                                   => "4: expected one of run, supply, memory, line, hands, outage, short, open, unplug, visit, but found snow"
+  "replace up 2027-01-08 18:05 for 1m"     => "4: expected `replace memory DATE TIME for LENGTH`"
+  "replace memory 2027-01-08 18:05"        => "4: expected `replace memory DATE TIME for LENGTH`"
+  "snow"                                   => "4: expected one of run, supply, memory, line, hands, outage, short, open, unplug, visit, replace, but found snow"
 }
 
 test "a visit counts from the run's start to its end, and may be given twice" {

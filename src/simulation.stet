@@ -14,13 +14,19 @@ pub fn install(scenario: Scenario) -> Settings {
 }
 
 // Returns the station as it is at the end of the run.
-pub fn run(scenario: Scenario, settings: Settings) -> Station {
+pub fn run(scenario: Scenario, take settings: Settings) -> Station {
   var station = Station(scenario)
-  while station.wait_for_power() {
+  loop {
+    while station.wait_for_replacement() { replace_memory(edit station, edit settings) }
+    if not station.wait_for_power() { return station }
+
     with Timer, Eeprom, Wires = edit station {
       master.run(settings) catch PowerOff(_) {}
     }
   }
+}
 
-  station
+fn replace_memory(edit station: Station, edit settings: Settings) {
+  with Timer, Eeprom = edit station { settings.carry_over() }
+  station.fit_blank_memory()
 }

@@ -16,8 +16,9 @@ pub type Station {
   pub readonly end: Moment,
   time: Moment,
   outages: Spans,
-  next_outage: Span?,   // the one that has cut the power, if it's off
-  visits: Heap<Visit>,  // those that are still to come
+  next_outage: Span?,          // the one that has cut the power, if it's off
+  visits: Heap<Visit>,         // those that are still to come
+  replacements: List<Moment>,  // likewise, with the next one last
   readings: List<Milliamps>,
   pulse_ends: List<Moment>,  // when each line's latest pulse ends, or is cut
   is_over: Bool = false,
@@ -33,6 +34,7 @@ pub fn Station.new(scenario: Scenario) -> Station {
     outages: scenario.outages,
     next_outage: none,
     visits: Heap.of(scenario.visits, comes_first),
+    replacements: scenario.replacements.sorted().reversed(),
     readings: List.filled(scenario.wires.size, Milliamps(0)),
     pulse_ends: List.filled(scenario.wires.size, scenario.run.start),
   }
@@ -70,12 +72,33 @@ fn Station.make_visit(edit self, visit: Visit) {
   }
 }
 
+// Returns when the outage ends, or the time now if there's none.
+fn Station.power_returns(self) -> Moment {
+  if @outages.current_or_next(@time) is some(outage) and outage.start <= @time {
+    outage.end
+  } else {
+    @time
+  }
+}
+
+// Skips to when the memory is next replaced. Returns false if the power comes on first.
+pub fn Station.wait_for_replacement(edit self) -> Bool {
+  due = @replacements.last() else return false
+  if due > @power_returns() { return false }
+
+  _ = @replacements.pop()
+  @advance_to(due)
+  true
+}
+
+pub fn Station.fit_blank_memory(edit self) {
+  Logbook.note(@time, :memory_replaced(@chip.worst_wear(), @chip.endurance))
+  @chip = Chip(@chip.bytes.size, @chip.endurance)
+}
+
 // Skips to the end of any outage. Returns false if the run ends first.
 pub fn Station.wait_for_power(edit self) -> Bool {
-  if @outages.current_or_next(@time) is some(outage) and outage.start <= @time {
-    @advance_to(outage.end)
-  }
-
+  @advance_to(@power_returns())
   if @is_over or @time > @end { return false }
 
   @next_outage = @outages.current_or_next(@time)
