@@ -2,7 +2,7 @@
 import server/scenarios { CommandResult, run_command, start_command }
 import ./mishaps {
   Call, Calls, Harm, Log, Mishap, Mishaps, Track, expected_visits, last_sign_off, lines, script,
-  spoiler,
+  six, spoiler,
 }
 
 const storm: Str = embed "../examples/storm.txt"
@@ -498,7 +498,9 @@ fn expect_exact_list(mishaps: [Mishap], statements: Str = "", calls: [Call] = []
   _ = with Logbook = edit log { simulation.run(given, simulation.install(given)) }
 
   var list = ""
-  if log.entries.first_where(((_, event)) => event == :memory_worn_out) is some((moment, _)) {
+  fitted = mishaps.filter(mishap => mishap.harm == :replacement).map(mishap => mishap.end()).max()
+  outstanding = log.entries.filter(((moment, _)) => moment >= (fitted else six))
+  if outstanding.first_where(((_, event)) => event == :memory_worn_out) is some((moment, _)) {
     list.add("  the memory, and then every dial\n    worn out at {moment_text(moment)}\n")
   }
 
@@ -538,13 +540,14 @@ test "a fault that returns just after a visit is listed afresh" with scenarios {
 
 type ShortLife = Int where 1 <= it <= 5
 
-test "a memory that wears out is listed first, with or without faults and outages" (
+test "a memory that wears out is listed first, with or without faults, outages and visits" (
   mishaps: Mishaps,
+  calls: Calls,
   writes: ShortLife,
 ) with scenarios {
   // After the late outage, a memory that's worn out already is logged again.
   statements = "memory 22 bytes {writes} writes\noutage @ 06:09:30 for 1s"
-  with_tool(() => expect_exact_list(mishaps, statements))
+  with_tool(() => expect_exact_list(mishaps, statements, calls))
 }
 
 test "any three minutes of faults are counted right, whatever comes between them" with scenarios {

@@ -39,13 +39,14 @@ pub table Track | coil: Int | dials: Str {
 }
 
 pub type Place = Int where 0 <= it < 4
-pub type Harm = outage | short(Track) | open(Track) | unplug(Track, Place)
+pub type Harm = outage | replacement | short(Track) | open(Track) | unplug(Track, Place)
 pub data Mishap { harm: Harm, from: (Minute, Offset), length: (Minute, Offset) }
 pub type Mishaps = List<Mishap> where it.size <= 12
 
 pub fn Mishap.text(self) -> Text {
   what = match @harm {
     :outage => "outage"
+    :replacement => "replace memory"
     :short(track) => "short {track.name}"
     :open(track) => "open {track.name}"
     :unplug(track, place) => "unplug {track.name} {Char(track.dials[place % track.dials.size])}"

@@ -147,18 +147,28 @@ test "a step that a slow save puts off until the next minute isn't called right"
   expect time.round_down(1m) == six + 114h + 1m and event == :right(1)
 }
 
-type Trouble = outage | short_up | short_down | open_down | open_hall | unplug_a | unplug_f
+type Trouble =
+  | outage
+  | replacement
+  | short_up
+  | short_down
+  | open_down
+  | open_hall
+  | unplug_a
+  | unplug_f
+
 data Incident { trouble: Trouble, from: (Minute, Offset), length: (Minute, Offset) }
 type Incidents = List<Incident> where it.size <= 12
 
 table statement(trouble: Trouble) -> Str {
-  :outage     => "outage"
-  :short_up   => "short up"
-  :short_down => "short down"
-  :open_down  => "open down"
-  :open_hall  => "open hall"
-  :unplug_a   => "unplug up a"
-  :unplug_f   => "unplug down f"
+  :outage      => "outage"
+  :replacement => "replace memory"
+  :short_up    => "short up"
+  :short_down  => "short down"
+  :open_down   => "open down"
+  :open_hall   => "open hall"
+  :unplug_a    => "unplug up a"
+  :unplug_f    => "unplug down f"
 }
 
 fn Incident.text(self) -> Text { "{statement(@trouble)} {span_text(@from, @length)}" }
@@ -462,19 +472,20 @@ fn Outcome.expect_no_dial_lost(self, mishaps: [Mishap], visits: [Visited], right
   for track in Track.all {
     last_visit = visits.last_where(visit => visit.track == track)?.time else six
     signed_off = last_sign_off(visits, track)
+    is_listed = @log.pulses(track).any(pulse => {
+      not pulse.is_cut
+        and pulse.end > signed_off
+        and spoiler(mishaps, track, pulse.start) is some(:missing(_))
+    })
+
     for place, clock in @station.wires[Int(track)].clocks {
-      if clock.hands == right { continue }
-      expect mishaps.any(mishap => {
+      was_out = mishaps.any(mishap => {
         mishap.harm is :unplug(on, at)
           and (on, at % track.dials.size) == (track, place)
           and mishap.end() > last_visit
       })
 
-      expect @log.pulses(track).any(pulse => {
-        not pulse.is_cut
-          and pulse.end > signed_off
-          and spoiler(mishaps, track, pulse.start) is some(:missing(_))
-      })
+      expect clock.hands == right or (was_out and is_listed)
     }
   }
 }
@@ -495,11 +506,86 @@ test "visits come when they should, disturb nothing, and leave no wrong dial off
 }
 
 test "visits may come in any millisecond of a beat, even as it's cut or a fault comes or goes" {
-  trouble = each(Harm.outage, :short(:up), :open(:down), :unplug(:up, 1))
+  trouble = each(Harm.outage, :replacement, :short(:up), :open(:down), :unplug(:up, 1))
   behind = Mishap { harm: :unplug(:up, 0), from: (0, 2000), length: (2, 0) }
   for offset in 0..1100 {
     mishap = Mishap { harm: trouble, from: (3, 700), length: (0, 99) }
     calls = [Track.hall, :down, :up, :hall].map(track => Call { track, minute: 3, offset })
     expect_good_visits([behind, mishap], calls)
   }
+}
+
+// Returns the position that the master went on from, at each restart of each line.
+fn Outcome.restarts(self) -> List<(Moment, Event)> {
+  @log.entries.filter(((_, event)) => event is :line(_, :repeating(_)))
+}
+
+// Returns when each memory was taken out, and the writes to its most worn byte.
+fn Outcome.replacements(self) -> List<(Duration, Int)> {
+  @log.entries.filter_map(((time, event)) => {
+    if event is :memory_replaced(worst_wear, _) { (time - six, worst_wear) } else { none }
+  })
+}
+
+test "a replacement in any millisecond of a beat goes on from where an outage would" {
+  // The second of these wears out in the very save that's cut.
+  memory = each("memory 1024 bytes 100 writes", "memory 22 bytes 1 writes")
+  for ms in 0..1100 {
+    span = span_text((3, ms), (0, 999))
+    replaced = outcome("4m30s", "{memory}\nreplace memory {span}")
+    expect replaced.restarts() == outcome("4m30s", "{memory}\noutage {span}").restarts()
+    expect replaced.all_show(364)
+  }
+}
+
+test "the positions outlast a cut in a new memory's first save, and another replacement" {
+  interruption = each("outage", "replace memory")
+  for ms in 0..60 {
+    run = outcome(
+      "10m",
+      "replace memory @ 06:02:30 for 1s\n{interruption} {span_text((3, ms), (1, 0))}",
+    )
+    expect run.all_show(370)
+  }
+}
+
+test "a memory is replaced from the run's start to its end, once for each statement" {
+  expect outcome("10m", "replace memory @ 05:00 for 3599999ms").replacements() == []
+  expect outcome("10m", "replace memory @ 05:00 for 1h").replacements() == [(0s, 0)]
+  expect outcome("10m", "replace memory @ 06:09 for 1m").replacements() == [(10m, 1)]
+  expect outcome("10m", "replace memory @ 06:09 for 60001ms").replacements() == []
+
+  // The power doesn't come back for these, which are given out of order.
+  dark = "outage @ 06:01:30 for 1h\n" + "replace memory @ 06:07 for 1m\n".repeat(2)
+  run = outcome("10m", "{dark}replace memory @ 06:03 for 1m")
+  expect run.replacements() == [(4m, 1), (8m, 0), (8m, 0)]
+  expect run.station.chip.worst_wear() == 0
+}
+
+type ShortLife = Int where 1 <= it <= 5
+
+test "however memories wear out and are replaced, no dial is lost" (
+  mishaps: Mishaps,
+  calls: Calls,
+  writes: ShortLife,
+) {
+  // A memory lasts for two saves or more, so a new one every few seconds lets the lines catch up.
+  spares = List.filled_by(60, index => {
+    "replace memory @ 06:{(8 + index / 12).zero_pad(2)}:{(index % 12 * 5).zero_pad(2)} for 1s"
+  })
+
+  statements = "memory 22 bytes {writes} writes\n{spares.join("\n")}"
+  run = outcome("13m30s", "{statements}\n{script(mishaps, calls)}")
+  run.expect_no_dial_lost(mishaps, expected_visits(mishaps, calls, run.log), 373)
+}
+
+test "in a long outage, visits and replacements are logged in order, with a tie's visit last" {
+  visits = "visit up @ 06:05\nvisit up @ 06:04\nvisit up @ 06:03"
+  run = outcome("10m", "{visits}\noutage @ 06:01:30 for 1h\nreplace memory @ 06:02 for 2m")
+  expect run.log.entries.last_items(4).map(((time, event)) => (time - six, event)) == [
+    (3m, :line(0, :signed_off)),
+    (4m, :memory_replaced(1, 100_000)),
+    (4m, :line(0, :signed_off)),
+    (5m, :line(0, :signed_off)),
+  ]
 }
