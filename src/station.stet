@@ -20,7 +20,6 @@ pub type Station {
   visits: Heap<Visit>,         // those that are still to come
   replacements: List<Moment>,  // likewise, with the next one last
   readings: List<Milliamps>,
-  pulse_ends: List<Moment>,  // when each line's latest pulse ends, or is cut
   is_over: Bool = false,
 }
 
@@ -36,26 +35,28 @@ pub fn Station.new(scenario: Scenario) -> Station {
     visits: Heap.of(scenario.visits, comes_first),
     replacements: scenario.replacements.sorted().reversed(),
     readings: List.filled(scenario.wires.size, Milliamps(0)),
-    pulse_ends: List.filled(scenario.wires.size, scenario.run.start),
   }
 }
 
 fn comes_first(one: Visit, other: Visit) -> Bool { (one.time, one.line) < (other.time, other.line) }
 
 // This is the only way that time passes. A visit comes after all else at its moment, so it isn't
-// made until that moment is left behind.
-fn Station.advance_to(edit self, time: Moment) {
+// made until that moment is left behind. One whose line has a pulse on waits until `time`.
+fn Station.advance_to(edit self, time: Moment, pulses: [Pulse] = []) {
+  // Testing for a visit here keeps the loop out of the way of each byte that's written.
+  if @visits.peek() is some(next) and next.time < time { @make_visits_before(time, pulses) }
+  @time = time
+}
+
+fn Station.make_visits_before(edit self, time: Moment, pulses: [Pulse]) {
   while @visits.peek() is some(visit) and visit.time < time {
-    pulse_end = @pulse_ends[visit.line]
-    if visit.time < pulse_end {
-      @visits.replace_first(Visit { ..visit, time: pulse_end }, comes_first)
+    if pulses.any(pulse => pulse.line == visit.line) {
+      @visits.replace_first(Visit { ..visit, time }, comes_first)
     } else {
       @visits.pop(comes_first)
       @make_visit(visit)
     }
   }
-
-  @time = time
 }
 
 fn Station.make_visit(edit self, visit: Visit) {
@@ -161,7 +162,6 @@ pub Station is Wires {
     for pulse in pulses {
       drawn = @wires[pulse.line].drive(pulse.polarity, pulse.limit, @time, end, is_cut)
       @readings[pulse.line] = drawn
-      @pulse_ends[pulse.line] = end
       total += drawn
       Logbook.note(@time, :line(pulse.line, :pulsed(pulse.polarity, drawn)))
     }
@@ -170,7 +170,7 @@ pub Station is Wires {
     @peak_current = max(@peak_current, total)
 
     length_sent = end - @time
-    @advance_to(end)
+    @advance_to(end, pulses)
     if is_cut {
       for pulse in pulses {
         Logbook.note(end, :line(pulse.line, :interrupted(pulse.polarity, length_sent)))

@@ -58,3 +58,16 @@ test "sleeping past the end finishes the run, with no later outage in the log" {
   expect not station.wait_for_power()
   expect Logbook.note.calls.map(call => call.args.event) == [:power_on]
 }
+
+test "a visit waits again if its line's next pulse starts just as the last one ends" {
+  var station = station_with("visit down 1970-01-01 06:00\nvisit up 1970-01-01 06:00:00.200")
+  expect station.wait_for_power()
+  with Timer, Wires = edit station {
+    Wires.send(both_lines, 500ms)
+    Wires.send(both_lines[..1], 500ms)
+    Timer.sleep_until(six + 1m)
+  }
+
+  expect Logbook.note.calls.last_items(2).map(call => (call.args.time, call.args.event))
+    == [(six + 500ms, :line(1, :signed_off)), (six + 1s, :line(0, :signed_off))]
+}
