@@ -12,6 +12,7 @@ import ./memory
 import ./report { Report }
 import ./scenario { Invalid, Scenario }
 import ./simulation
+import ./station
 import ./timetable { Unworkable }
 
 // Every pulse goes through the function whose claims limit its current and fix its polarity.
@@ -23,6 +24,9 @@ claim never uses line.Line.begin_beat except [master.Master.save_steps]
 
 // A fault only gets on the inspection list by way of a whole pulse's current.
 claim never uses Logbook.tally except [line.Line.finish_pulse]
+
+// It only comes off by way of a visit, whose claims say that the dials have been set.
+claim never uses Logbook.sign_off except [station.Station.make_visit]
 
 // Every save goes through the function whose claim says how a position may move.
 claim never uses memory.Memory.save except [master.Master.save_steps]

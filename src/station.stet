@@ -60,6 +60,13 @@ fn Station.make_visits_before(edit self, time: Moment, pulses: [Pulse]) {
 }
 
 fn Station.make_visit(edit self, visit: Visit) {
+  // A line is signed off just if it has no fault then, and only with every dial at its position.
+  claim Logbook.sign_off(visit.line) called == not (old @wires)[visit.line].is_faulty(visit.time)
+  claim before Logbook.sign_off(line) { line == visit.line }
+  claim if Logbook.sign_off called {
+    @wires[visit.line].clocks.all(clock => clock.hands == (old @wires)[visit.line].position)
+  }
+
   edit wire = @wires[visit.line]
   for moved in wire.set_dials(visit.time) {
     Logbook.note(visit.time, :line(visit.line, :dial_set(moved)))

@@ -46,6 +46,17 @@ fn Movement.set(edit self, hands: Position) {
   @last_polarity = dial.polarity(hands)
 }
 
+// Where a pulse of this polarity is meant to bring the hands, from the line's position.
+spec fn target(position: Position, polarity: Polarity) -> Position {
+  if polarity == dial.polarity(position) { position } else { dial.next(position) }
+}
+
+// Whether the hands are at the line's position, or a cut pulse has already brought them to the
+// next.
+spec fn Movement.is_in_step(self, position: Position, polarity: Polarity) -> Bool {
+  @hands == position or @hands == target(position, polarity)
+}
+
 pub data Wire {
   name: Text,
   coil: Rating,
@@ -70,12 +81,47 @@ pub fn Wire.drive(
   // Whatever is wrong with it, a line stays within the limit that's set for its load.
   claim if limit >= (old self).load().limit() { result <= limit }
 
+  // The line's position moves just with a new pulse that isn't cut, and reads as neither a short
+  // nor an open line.
+  spec load = (old self).load()
+  claim if limit == load.limit() {
+    is_new = polarity != dial.polarity(old @position)
+    is_through = not is_cut and load.diagnose(result) is not some(:short | :open)
+    @position == if is_new and is_through { dial.next(old @position) } else { old @position }
+  }
+
+  // A dial that's in step stays so, wherever the pulse is cut, unless the pulse is whole and its
+  // current shows a missing clock. That takes the dial's own unplugging.
+  claim @clocks.size == old @clocks.size and every place, clock in old @clocks {
+    if limit == load.limit()
+        and (is_cut or end - start >= clock.pull_in_time)
+        and clock.is_in_step(old @position, polarity) {
+      hands = @clocks[place].hands
+      hands == @position
+        or (@position == old @position and hands == target(@position, polarity))
+        or (not is_cut
+          and clock.unplugged.overlaps(start, end)
+          and load.diagnose(result) is some(:missing(_)))
+    }
+  }
+
   if @breaks.overlaps(start, end) { return 0 }
   if @shorts.overlaps(start, end) { return limit }
 
   var drawn = 0
   for done, edit clock in @clocks {
     invariant drawn <= done * @coil
+    invariant @clocks.size == old @clocks.size and @clocks[done..] == (old @clocks)[done..]
+    invariant every place in 0..done {
+      before = (old @clocks)[place]
+      if before.unplugged.overlaps(start, end) {
+        drawn + @coil <= done * @coil and @clocks[place].hands == before.hands
+      } else {
+        moves = polarity != dial.polarity(before.hands) and end - start >= before.pull_in_time
+        drawn >= @coil
+          and @clocks[place].hands == if moves { dial.next(before.hands) } else { before.hands }
+      }
+    }
 
     if clock.unplugged.overlaps(start, end) { continue }
     clock.energize(polarity, end - start)
@@ -93,6 +139,12 @@ pub data Adjustment { place: Size, from: Position, to: Position }
 
 // Sets each plugged-in dial to the line's position, and returns those that it had to move.
 pub fn Wire.set_dials(edit self, time: Moment) -> List<Adjustment> {
+  claim identical(self, Wire { ..old self, clocks: @clocks })
+  claim @clocks.size == old @clocks.size and every place, clock in old @clocks {
+    @clocks[place].unplugged == clock.unplugged
+      and @clocks[place].hands == if clock.unplugged.has(time) { clock.hands } else { @position }
+  }
+
   var moved = List<Adjustment>()
   for place, edit clock in @clocks {
     if clock.hands == @position or clock.unplugged.has(time) { continue }
