@@ -7,6 +7,8 @@ pub type Chip {
 } where bytes.size == writes.size
 
 pub fn Chip.new(size: Size, endurance: Int) -> Chip {
+  claim result.bytes.size == size and result.bytes.all(byte => byte == 0xff)
+
   Chip { bytes: List.filled(size, u8(0xff)), writes: List.filled(size, 0), endurance }
 }
 

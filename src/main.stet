@@ -31,6 +31,9 @@ claim never uses Logbook.sign_off except [station.Station.make_visit]
 // Every save goes through the function whose claim says how a position may move.
 claim never uses memory.Memory.save except [master.Master.save_steps]
 
+// A memory is only replaced by the function that carries its positions over first.
+claim never uses station.Station.fit_blank_memory except [simulation.replace_memory]
+
 // The EEPROM is only written by the steps whose claims say what a cut can leave.
 claim never uses Eeprom.write except [memory.write_byte]
 claim never uses memory.write_byte except [memory.write_slot]

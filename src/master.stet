@@ -3,7 +3,7 @@
 // short of it, and a repeat of that position's pulse brings them all there.
 import ./current { Load, Milliamps }
 import ./dial { Beat, Position }
-import ./hardware { PowerOff, Pulse, Timer, Wires }
+import ./hardware { Eeprom, PowerOff, Pulse, Timer, Wires }
 import ./line { Line }
 import ./logbook { Logbook }
 import ./memory { Memory, WornOut }
@@ -41,6 +41,15 @@ pub fn Settings.new(lines: [(Load, Position)], supply: Milliamps, memory_size: S
 // Readies the master for a blank memory, by taking the positions that a restart would find in this
 // one. It's done with the power off, so no cut can come between the two.
 pub fn Settings.carry_over(edit self) {
+  claim identical(self, Settings { ..old self, installed_hands: @installed_hands })
+  claim any Memory.load(size, installed, _) returned found {
+    size == @memory_size
+      and installed == old @installed_hands
+      and found.saved.hands == @installed_hands
+  }
+
+  claim Eeprom.write never called
+
   @installed_hands = Memory.load(@memory_size, @installed_hands, Timer.now()).saved.hands
 }
 

@@ -110,3 +110,13 @@ pub proof fn survives_a_cut(
       or found.saved.sequence == was.saved.sequence
   }
 }
+
+// A restart takes nothing in a blank memory for a record, so it finds the positions that were
+// installed or carried over.
+pub proof fn starts_afresh(cells: [u8], installed: [Position], found: Memory) {
+  require cells.size <= Size.max_items(), cells.all(byte => byte == 0xff)
+  require found.has_newest_of(cells, installed)
+  require installed.size > 0, found.saved.hands.size == installed.size
+
+  claim found.saved.hands == installed and found.saved.sequence == 0
+}

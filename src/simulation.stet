@@ -27,6 +27,9 @@ pub fn run(scenario: Scenario, take settings: Settings) -> Station {
 }
 
 fn replace_memory(edit station: Station, edit settings: Settings) {
+  // The old memory is never thrown away until its positions have been read.
+  claim before Station.fit_blank_memory(_) { Settings.carry_over returned _ }
+
   with Timer, Eeprom = edit station { settings.carry_over() }
   station.fit_blank_memory()
 }
