@@ -110,6 +110,7 @@ pub fn Wire.drive(
 
   var drawn = 0
   for done, edit clock in @clocks {
+    // Each clock adds a coil's current at most, and each that's unplugged leaves one out.
     invariant drawn <= done * @coil
     invariant @clocks.size == old @clocks.size and @clocks[done..] == (old @clocks)[done..]
     invariant every place in 0..done {
