@@ -13,13 +13,14 @@ expect_run() {
   fi
 }
 
-# Ten years, with 50,000 outages and 10,000 shorts in no order. They start early in a minute, where
-# they cut saves and pulses.
-awk 'function when() {
+when='function when() {
   return sprintf("%d-%02d-%02d %02d:%02d:%06.3f", 2027 + rand() * 10, 1 + rand() * 12,
     1 + rand() * 28, rand() * 24, rand() * 60, rand() * 2.1)
-}
-BEGIN {
+}'
+
+# Ten years, with 50,000 outages and 10,000 shorts in no order. They start early in a minute, where
+# they cut saves and pulses.
+awk "$when"' BEGIN {
   srand(1)
   print "run 2027-01-01 00:00 for 3660d\nsupply 200mA\nmemory 2048 bytes 100000 writes"
   for (i = 0; i < 8; i++) print "line l" i " 12mA a b c d e"
@@ -27,6 +28,20 @@ BEGIN {
   for (i = 0; i < 10000; i++) print "short l" i % 8 " " when() " for " int(1 + rand() * 6000) "s"
 }' > in
 expect_run 1 40
+
+# The same years with a memory that wears out in hours, 20,000 replacements and 100,000 visits. On
+# the last day every line is signed off, and a new memory each minute lets the clocks catch up.
+sed 's/100000 writes/2 writes/' in > worn
+mv worn in
+awk "$when"' BEGIN {
+  srand(2)
+  for (i = 0; i < 10000; i++) print "unplug l" i % 8 " c " when() " for " int(1 + rand() * 6000) "s"
+  for (i = 0; i < 20000; i++) print "replace memory " when() " for " int(1 + rand() * 600) "s"
+  for (i = 0; i < 100000; i++) print "visit l" i % 8 " " when()
+  for (i = 0; i < 60; i++) printf "replace memory 2037-01-07 23:%02d:50 for 1s\n", i
+  for (i = 0; i < 8; i++) print "visit l" i " 2037-01-07 12:00"
+}' >> in
+expect_run 0 40
 
 # A save for this many lines leaves room for just two beats in a minute.
 awk 'BEGIN {
