@@ -9,7 +9,7 @@ Drives lines of simulated pulse-stepped clocks through a history of outages and 
 The first run prints [examples/storm.expected](examples/storm.expected). The exit code is 0 if all is well, 1 if something needs inspection, 2 if the scenario can't be read or can't work, and 101 if the output can't be written.
 
 ## Scenarios
-A scenario has one statement on each line. It needs `run`, `supply` and at least one `line`. A line has to be declared before it's named. Outages and faults may overlap, and come in any order.
+A scenario has one statement on each line. It needs `run`, `supply` and at least one `line`. A line has to be declared before it's named. Outages, faults, visits and replacements may overlap, and come in any order.
 
 A `#` starts a comment at the start of a line or after white space. Any other `#` outside a comment is refused, so a name can't have one.
 
@@ -24,15 +24,19 @@ A `#` starts a comment at the start of a line or after white space. Any other `#
 | `short up 2027-01-08 11:00 for 25m` | A short across the line |
 | `open up 2027-01-08 12:00 for 90s` | A broken wire |
 | `unplug up north 2027-01-08 14:00 for 7d` | One clock is off the line |
+| `visit up 2027-01-15 15:00` | A lineman sets the line's dials, and signs it off if it has no fault then |
+| `replace memory 2027-01-16 02:00 for 10m` | An outage, at the end of which a blank memory goes in |
+
+NOTES.md has the exact rules for visits and replacements.
 
 ## How it works
 - **Beats.** The lines are packed into groups that the supply can drive at once, though not always the fewest. A beat has time for one save and a 500 ms pulse for each group, and a hurrying line steps once in each. There are at most 60 beats in a minute, and a station that can't fit 2 is refused.
 - **Cuts.** A position is saved before its pulse is sent, and its polarity follows from whether the minute is even. After an outage the master repeats that pulse, which moves only the clocks that missed it.
 - **Current.** A line's driver is limited to one coil more than the line should draw, and that much of the supply is set aside for it. A short or an open line is held and tried each minute, and then catches up. A line that has lost only some clocks goes on.
-- **Inspection.** A fault counts once for each unbroken series of its line's whole pulses that show it. A whole pulse that's healthy, or shows a different fault, ends the series, and an outage or a cut pulse doesn't. So a fault that clears and returns in the dark counts once. The log still repeats a fault after each outage.
-- **Memory.** Records of ten bits a line go around a ring of slots. Each byte is read back, and a worn slot is passed over. If a restart finds a slot half written, the clock picks where the ring goes on, so that cut saves don't all wear the same slot.
+- **Inspection.** A fault counts once for each unbroken series of its line's whole pulses that show it. A whole pulse that's healthy, or shows a different fault, ends the series, and an outage or a cut pulse doesn't. So a fault that clears and returns in the dark counts once. The log still repeats a fault after each outage. Signing off takes a line's findings off the list, and replacing the memory takes that off, so the list and the exit code cover only what's outstanding.
+- **Memory.** Records of ten bits a line go around a ring of slots. Each byte is read back, and a worn slot is passed over. If a restart finds a slot half written, the clock picks where the ring goes on, so that cut saves don't all wear the same slot. While a new memory has no record, the master uses the positions that were carried over to its settings.
 
-The master is src/master.stet and what it imports, and reaches its devices through src/hardware.stet. src/station.stet simulates them.
+The master is src/master.stet and what it imports, and reaches its devices through src/hardware.stet. src/station.stet simulates them, and the lineman.
 
 ## What's proved, and what's tested
 The numbers are those of the rules in NOTES.md. The proofs cover the master one start, beat or save at a time. That a whole run keeps the rules, from one outage to the next, is only tested.
@@ -68,12 +72,24 @@ The numbers are those of the rules in NOTES.md. The proofs cover the master one 
 - Tested: a line of generated names has every dial that comes before its comment, or is refused. A `#` in or just after any word of each kind of statement is refused.
 
 **8. The inspection list is exact.**
-- Proved: each whole pulse is tallied under its own line, as what its own current showed, and nothing else is tallied. A line's findings are exactly the faults in the pulses that were tallied for it, each with its number of unbroken series and the time of its first pulse. Nothing in the log changes them. The memory is among the findings just when the log has said that it's worn out, with the first time that it did.
-- Tested: the printed list matches a model's, for generated mixes of outages and faults on three lines, with and without a memory that wears out, and for every three minutes of faults with outages and cut pulses between them. It's also checked for any one or two of twelve lines, and for each number of twelve clocks missing.
+- Proved: each whole pulse is tallied under its own line, as what its own current showed, and nothing else is tallied. A line's findings are exactly the faults in the pulses that were tallied for it since it was last signed off, each with its number of unbroken series and the time of its first pulse. Nothing in the log changes them, and signing off one line changes nothing else on the list. The memory is among the findings just when the log has said that it's worn out since it last said that it was replaced, with the first time that it did.
+- Tested: the printed list matches a model's, for generated mixes of outages, faults, visits and replacements on three lines, with and without a memory that wears out, and for every three minutes of faults with outages and cut pulses between them. It's also checked for any one or two of twelve lines, and for each number of twelve clocks missing.
 
 **9. The exit code is 1 exactly when something is on the list.**
-- Proved: a run that finishes exits with 1 if the log said that the memory is worn out, or a pulse that was tallied for any line showed a fault, and otherwise with 0.
+- Proved: a run that finishes exits with 1 if the log said that the memory fitted last is worn out, or a pulse that was tallied for any line since it was signed off showed a fault, and otherwise with 0.
 - Tested: the exit code agrees with the printed list, in each test of rule 8.
+
+**10. A dial that's out of step keeps its line listed.**
+- Proved: a pulse leaves a dial that's in step behind its line only if that dial is unplugged, the pulse is whole, and its current reads as clocks missing. This takes it that a whole pulse is long enough to move the clock. Only a visit takes a line off the list, and only with every dial at the line's position. A visit signs off its own line, just if it finds no fault.
+- Tested: finding whether the line has a fault at that moment. Under generated mishaps and visits, a dial that ends up wrong was unplugged during or after its line's last visit, and a whole pulse has shown a missing clock since the line was last signed off.
+
+**11. No dial gains or loses a step after a signing off.**
+- Proved: a line's position moves just with a pulse of the next polarity that isn't cut, and reads as neither a short nor an open line. A visit sets each plugged-in dial to that position, ready for the next polarity, and moves no other. Rule 10's first claim then covers each later pulse.
+- Tested: that position is the master's, so the dials end up right. Visits come at the times and in the order that a model gives, and change nothing else in the log, for generated mixes and for visits in each millisecond of a beat.
+
+**12. Replacing the memory never loses the hands.**
+- Proved: before a memory is taken out, the positions that a restart would find in it are put in the master's settings, with no writes. A new memory is blank, and a restart with a blank memory finds the positions in the settings. These aren't joined into one claim about a replacement and the restart after it.
+- Tested: the master goes on from where it would after an outage, for a replacement in each millisecond of a beat, even as the memory wears out. The dials end up right with a cut or another replacement in each millisecond of the first save, and under generated mixes with memories that wear out.
 
 Only tested: reading scenarios, telling the master the memory's size and where the hands were installed, the simulated station's timing and readings, passing each pulse on to its line's clocks, printing the log and the inspection list, passing the master's notes and tallies to the report, and which stations are refused.
 
