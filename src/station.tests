@@ -71,3 +71,15 @@ test "a visit waits again if its line's next pulse starts just as the last one e
   expect Logbook.note.calls.last_items(2).map(call => (call.args.time, call.args.event))
     == [(six + 500ms, :line(1, :signed_off)), (six + 1s, :line(0, :signed_off))]
 }
+
+test "a visit that waits past the run's end is made, even if the next beat would start just then" {
+  var station = station_with("visit up 1970-01-01 07:00")
+  expect station.wait_for_power()
+  with Timer, Wires = edit station {
+    Timer.sleep_until(six + 1h)
+    Wires.send(both_lines, 500ms)
+    expect Timer.sleep_until(Timer.now()) fails PowerOff {}
+  }
+
+  expect Logbook.sign_off.calls.map(call => call.args.line) == [0]
+}
