@@ -55,7 +55,7 @@ The numbers are those of the rules in NOTES.md. The proofs cover the master one 
 - Checked at run time: the simulated supply stops the program if the current that's really drawn goes over its limit.
 
 **4. A cut never loses the positions.**
-- Proved: whatever the EEPROM holds, a restart finds a whole record with the highest sequence number, or else the installed positions. A record's bytes read back as they were written.
+- Proved: whatever the EEPROM holds, a restart finds a whole record with the highest sequence number, or else the positions that were installed or carried over. A record's bytes read back as they were written.
 - Proved, in three parts: a save writes only the next record, and never in the newest slot. Wherever it's cut, a slot is left as it was, torn, or with that whole record. From such slots, a restart finds the old positions or the new. This assumes that a byte changes only when it's written, and that a read is true. The three aren't joined into one claim about a save and the restart after it.
 - Tested: a save and the restart after it, with cuts at any byte that leave any value, series of cuts and worn bytes, and rings of up to 65,536 bytes.
 
@@ -88,7 +88,7 @@ The numbers are those of the rules in NOTES.md. The proofs cover the master one 
 - Tested: that position is the master's, so the dials end up right. Visits come at the times and in the order that a model gives, and change nothing else in the log, for generated mixes and for visits in each millisecond of a beat.
 
 **12. Replacing the memory never loses the hands.**
-- Proved: before a memory is taken out, the positions that a restart would find in it are put in the master's settings, with no writes. A new memory is blank, and a restart with a blank memory finds the positions in the settings. These aren't joined into one claim about a replacement and the restart after it.
+- Proved: before a memory is taken out, the positions that a restart would find in it are put in the master's settings, with no writes. A new memory is blank, and a restart with a blank memory finds the positions in the settings. These aren't joined into one claim, so it's only tested that the next restart is given those settings.
 - Tested: the master goes on from where it would after an outage, for a replacement in each millisecond of a beat, even as the memory wears out. The dials end up right with a cut or another replacement in each millisecond of the first save, and under generated mixes with memories that wear out.
 
 Only tested: reading scenarios, telling the master the memory's size and where the hands were installed, the simulated station's timing and readings, passing each pulse on to its line's clocks, printing the log and the inspection list, passing the master's notes and tallies to the report, and which stations are refused.

@@ -60,6 +60,15 @@ fn Station.make_visits_before(edit self, time: Moment, pulses: [Pulse]) {
 }
 
 fn Station.make_visit(edit self, visit: Visit) {
+  // The line's plugged-in dials are set even if it's faulty, and no other line is touched.
+  claim @wires.size == old @wires.size and every index, before in old @wires {
+    if index == visit.line {
+      before.is_set_in(@wires[index], visit.time)
+    } else {
+      identical(@wires[index], before)
+    }
+  }
+
   // A line is signed off just if it has no fault then, and only with every dial at its position.
   claim Logbook.sign_off(visit.line) called == not (old @wires)[visit.line].is_faulty(visit.time)
   claim before Logbook.sign_off(line) { line == visit.line }
@@ -100,6 +109,8 @@ pub fn Station.wait_for_replacement(edit self) -> Bool {
 }
 
 pub fn Station.fit_blank_memory(edit self) {
+  claim @chip.bytes.size == old @chip.bytes.size and @chip.bytes.all(byte => byte == 0xff)
+
   Logbook.note(@time, :memory_replaced(@chip.worst_wear(), @chip.endurance))
   @chip = Chip(@chip.bytes.size, @chip.endurance)
 }

@@ -138,13 +138,20 @@ pub fn Wire.drive(
 // The hands of the clock at this place on the line were moved.
 pub data Adjustment { place: Size, from: Position, to: Position }
 
+// Whether `after` is this line with just its plugged-in dials set to its position.
+pub spec fn Wire.is_set_in(self, after: Wire, time: Moment) -> Bool {
+  after.position == @position
+    and after.clocks.size == @clocks.size
+    and every place, clock in @clocks {
+      after.clocks[place].unplugged == clock.unplugged
+        and after.clocks[place].hands
+          == if clock.unplugged.has(time) { clock.hands } else { @position }
+    }
+}
+
 // Sets each plugged-in dial to the line's position, and returns those that it had to move.
 pub fn Wire.set_dials(edit self, time: Moment) -> List<Adjustment> {
-  claim identical(self, Wire { ..old self, clocks: @clocks })
-  claim @clocks.size == old @clocks.size and every place, clock in old @clocks {
-    @clocks[place].unplugged == clock.unplugged
-      and @clocks[place].hands == if clock.unplugged.has(time) { clock.hands } else { @position }
-  }
+  claim (old self).is_set_in(self, time) and identical(self, Wire { ..old self, clocks: @clocks })
 
   var moved = List<Adjustment>()
   for place, edit clock in @clocks {
