@@ -1,11 +1,11 @@
 # Notes
 
 ## Open questions
-None.
+- **Does a step count twice against the pace if a lineman undoes it?** A pulse that's cut can step a dial, a visit in the dark sets it back, and the repeat steps it again. The master knows nothing of the visit, and the repeat has to go out whatever the pace, so for rule 13 that step counts once. Counted each time, a dial with a pace of 2 can take 3 steps in a minute, and one more for each further cut and visit. To rule that out, the lineman would have to leave such a dial as he finds it.
 
 ## Rules that must always hold
 1. No clock steps twice for one minute, or misses one, wherever the power is cut. An interrupted pulse is repeated with the same polarity.
-2. A line hurries or waits, whichever shows the right time sooner.
+2. A line hurries at its own pace or waits, whichever shows the right time sooner.
 3. The pulses that are on together never draw more than the supply's limit, even into a short.
 4. A power cut, even in the middle of a save, never makes the master forget where the hands are.
 5. No part of the memory wears out long before the rest, even if saves are cut again and again. Rule 4 comes first, so the slot that holds the newest record takes no wear until another save finishes. The one exception is a series of cuts that leave no trace, which wears one slot. The cost is that one slot.
@@ -16,6 +16,7 @@ None.
 10. A dial that has fallen out of step with its line keeps that line on the inspection list until a visit has set it.
 11. Once its line is signed off, no dial gains or loses a step until one is next unplugged, whenever the visit came.
 12. Replacing the memory never loses where the hands are.
+13. No dial takes more steps in one minute's beats than its line's pace. What a lineman moves by hand isn't a step, and a step that he undoes counts once, though the repeat makes it again.
 
 ## Other rules
 - The master has a battery clock that's always right. Times have no zone and no summer time.
@@ -38,6 +39,14 @@ None.
 - A beat that starts by the end of the run is finished. An outage or a fault that begins after the end is ignored. Each run begins with a blank memory.
 - White space is ASCII's, both between words and before a comment. A no-break space is part of a name, so a `#` after one is refused.
 - A current is from 1 to 1,000,000 mA, and a run has to end by the year 9999. The log's timestamps stop there too, even if the last beat runs over.
+
+### Paces
+- A pace is a whole number from 2 to 60, given at most once for a line. One that's at least the number of beats in a minute changes nothing.
+- With B beats in a minute, numbered from 0, a line with a pace of N steps only in those numbered i × B ÷ N, rounded down, for i from 0 to N − 1. A beat that it misses isn't made up.
+- The repeat after an outage, and the try each minute on a shorted or open line, take no notice of the pace.
+- The log says `hurrying until` when the plan is made, even if the line doesn't step in that beat, and gives the minute in which it will be right at its pace.
+- If a slow save loses a minute's first beat, a line that was right takes that minute's step in the next of its own beats, and logs nothing. If the minute has none left, it starts to hurry in the next.
+- After the output's first line, each line whose pace is below B is named with its pace, in the order declared.
 
 ### Visits
 - A visit takes no time and needs no power. It repairs no fault, and changes no pulse and nothing that the master logs.
