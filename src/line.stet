@@ -6,7 +6,7 @@ import ./logbook { LineEvent, Logbook }
 
 // The last thing that the log said about the line's time. A beat that's lost to a slow save can put
 // off the end of a hurry, which is then news again.
-type Pace = unknown | hurrying(until: Moment) | waiting | right
+type Status = unknown | hurrying(until: Moment) | waiting | right
 
 pub type Line {
   pub readonly index: Size,
@@ -15,7 +15,7 @@ pub type Line {
   // there's no telling, and so the pulse is repeated: only clocks that missed it will step.
   pub readonly is_owed_pulse: Bool,
   pub readonly fault: Fault? = none,  // what its last whole pulse showed
-  pace: Pace = :unknown,
+  status: Status = :unknown,
 }
   claim @is_owed_pulse or @fault is not some(:short | :open)
 
@@ -45,19 +45,19 @@ pub fn Line.begin_beat(edit self, hands: Position, beat: Beat, minute: Moment) -
 
   lag = dial.lag(hands, dial.position_at(minute))
   if lag == 0 {
-    @set_pace(:right, :right(hands))
+    @set_status(:right, :right(hands))
     return hands
   }
 
   match dial.plan(lag, beat) {
     :wait(last) => {
-      @set_pace(:waiting, :waiting(hands, lag, minute + 1m * (last / beat.per_minute)))
+      @set_status(:waiting, :waiting(hands, lag, minute + 1m * (last / beat.per_minute)))
       hands
     }
     :hurry(last) => {
-      is_ordinary_step = lag == 1 and @pace == :right
+      is_ordinary_step = lag == 1 and @status == :right
       until = minute + 1m * (last / beat.per_minute)
-      if not is_ordinary_step { @set_pace(:hurrying(until), :hurrying(hands, lag, until)) }
+      if not is_ordinary_step { @set_status(:hurrying(until), :hurrying(hands, lag, until)) }
 
       @is_owed_pulse = true
       dial.next(hands)
@@ -104,20 +104,20 @@ pub fn Line.finish_pulse(edit self, reading: Milliamps, hands: Position, sent: M
   @is_owed_pulse = fault is some(found) and found.stops_line()
   @fault = fault
   if @is_owed_pulse {
-    @pace = :unknown
+    @status = :unknown
   } else if hands == dial.position_at(sent) {
-    @set_pace(:right, :right(hands))
+    @set_status(:right, :right(hands))
   }
 }
 
 // Whether the line has nothing to do until the next minute.
-pub fn Line.is_idle(self) -> Bool { @is_stopped() or @pace is :right | :waiting }
+pub fn Line.is_idle(self) -> Bool { @is_stopped() or @status is :right | :waiting }
 
 fn Line.is_stopped(self) -> Bool { @fault is some(fault) and fault.stops_line() }
 
-fn Line.set_pace(edit self, pace: Pace, news: LineEvent) {
-  if @pace != pace { @note(news) }
-  @pace = pace
+fn Line.set_status(edit self, status: Status, news: LineEvent) {
+  if @status != status { @note(news) }
+  @status = status
 }
 
 fn Line.note(self, event: LineEvent) { Logbook.note(Timer.now(), :line(@index, event)) }
