@@ -19,6 +19,11 @@ pub type BeatsPerMinute = Int where 2 <= it <= max_beats_per_minute
 // Beats are numbered from 0, at the start of the current minute.
 pub data Beat { number: Size, per_minute: BeatsPerMinute } where number < per_minute
 
+// The most steps that a line may take in a minute.
+pub type Pace = Int where 2 <= it <= max_beats_per_minute
+
+pub const full_pace: Pace = max_beats_per_minute  // This allows a step in every beat.
+
 // The number is the beat in which the hands will first be right.
 pub type Plan = hurry(Size) | wait(Size)
 
@@ -60,9 +65,28 @@ pub fn lag(hands: Position, right: Position) -> Lag {
   (right - hands).floor_mod(minutes_per_turn)
 }
 
-// Whether hands that step in every beat from now on are right after their step in this beat.
-spec fn hurrying_is_right(lag: Int, now: Beat, beat: Int) -> Bool {
-  beat - now.number + 1 >= lag + beat / now.per_minute
+// Whether a line with this pace may step in this beat.
+pub fn Beat.allows_step(self, pace: Pace) -> Bool {
+  claim result
+    == (pace >= @per_minute or any step in 0..pace { step * @per_minute / pace == @number })
+
+  pace >= @per_minute or @steps_before(pace) * @per_minute / pace == @number
+}
+
+// Returns how many of this minute's earlier beats allow a step.
+fn Beat.steps_before(self, pace: Pace) -> Size {
+  if pace >= @per_minute { @number } else { (@number * pace).ceil_div(@per_minute) }
+}
+
+// How many beats before this one allow a step, from the start of the current minute.
+spec fn steps_allowed(pace: Pace, per_minute: BeatsPerMinute, beat: Int) -> Int {
+  (beat * min(pace, per_minute)).ceil_div(per_minute)
+}
+
+// Whether hands that step whenever their pace allows are right by the end of this beat.
+spec fn hurrying_is_right(lag: Int, pace: Pace, now: Beat, beat: Int) -> Bool {
+  steps_allowed(pace, now.per_minute, beat + 1) - steps_allowed(pace, now.per_minute, now.number)
+    >= lag + beat / now.per_minute
 }
 
 // Whether the time has come around to hands that stand still, by the start of this beat.
@@ -72,30 +96,33 @@ spec fn waiting_is_right(lag: Int, now: Beat, beat: Int) -> Bool {
 
 // Chooses how to put late hands right. If both ways end in the same beat, waiting wins, since it's
 // right from the start of that beat.
-pub fn plan(lag: Lag, now: Beat) -> Plan {
+pub fn plan(lag: Lag, pace: Pace, now: Beat) -> Plan {
   require lag > 0
 
   // The plan works when it says that it will.
   claim match result {
     :hurry(last) => last >= now.number
-      and hurrying_is_right(lag, now, last)
+      and hurrying_is_right(lag, pace, now, last)
       and not waiting_is_right(lag, now, last)
     :wait(last) => last >= now.number and waiting_is_right(lag, now, last)
   }
 
   // Neither way would have worked any sooner.
   claim every beat in now.number..result.last_beat() {
-    not hurrying_is_right(lag, now, beat) and not waiting_is_right(lag, now, beat)
+    not hurrying_is_right(lag, pace, now, beat) and not waiting_is_right(lag, now, beat)
   }
 
   // A clock that's a minute slow is never left standing, and one that's a minute fast is never
   // driven all the way around.
-  claim if lag == 1 { result == :hurry(now.number) }
+  claim if lag == 1 { result is :hurry(_) }
+  claim if lag == 1 and now.allows_step(pace) { result == :hurry(now.number) }
   claim if lag == minutes_per_turn - 1 { result == :wait(now.per_minute) }
 
-  // If time stood still, this beat would have the last step. Each new minute on the way adds one.
-  last_step = now.number + lag - 1
-  hurried = last_step + max(last_step - 1, 0) / (now.per_minute - 1)
+  // Steps are numbered like beats, from the first that this minute allows. If time stood still,
+  // this one would be the last. Each new minute on the way adds one.
+  last_step = now.steps_before(pace) + lag - 1
+  rate = min(pace, now.per_minute)
+  hurried = (last_step + max(last_step - 1, 0) / (rate - 1)) * now.per_minute / rate
   waited = (minutes_per_turn - lag) * now.per_minute
   if hurried < waited { :hurry(hurried) } else { :wait(waited) }
 }
@@ -103,7 +130,7 @@ pub fn plan(lag: Lag, now: Beat) -> Plan {
 // Whether these hands are wrong, and would be right sooner by hurrying than by waiting.
 pub spec fn should_step(hands: Position, now: Beat, minute: Moment) -> Bool {
   behind = lag(hands, position_at(minute))
-  behind > 0 and plan(behind, now) is :hurry(_)
+  behind > 0 and plan(behind, full_pace, now) is :hurry(_)
 }
 
 pub fn Plan.last_beat(self) -> Size {

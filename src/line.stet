@@ -49,7 +49,7 @@ pub fn Line.begin_beat(edit self, hands: Position, beat: Beat, minute: Moment) -
     return hands
   }
 
-  match dial.plan(lag, beat) {
+  match dial.plan(lag, dial.full_pace, beat) {
     :wait(last) => {
       @set_status(:waiting, :waiting(hands, lag, minute + 1m * (last / beat.per_minute)))
       hands
