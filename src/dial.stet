@@ -127,10 +127,11 @@ pub fn plan(lag: Lag, pace: Pace, now: Beat) -> Plan {
   if hurried < waited { :hurry(hurried) } else { :wait(waited) }
 }
 
-// Whether these hands are wrong, and would be right sooner by hurrying than by waiting.
-pub spec fn should_step(hands: Position, now: Beat, minute: Moment) -> Bool {
+// Whether these hands are wrong, would be right sooner by hurrying than by waiting, and may step in
+// this beat.
+pub spec fn should_step(hands: Position, pace: Pace, now: Beat, minute: Moment) -> Bool {
   behind = lag(hands, position_at(minute))
-  behind > 0 and plan(behind, full_pace, now) is :hurry(_)
+  behind > 0 and plan(behind, pace, now) is :hurry(_) and now.allows_step(pace)
 }
 
 pub fn Plan.last_beat(self) -> Size {

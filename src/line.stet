@@ -1,6 +1,6 @@
 // What the master knows about one line, and what it does with that line in each beat.
 import ./current { Fault, Load, Milliamps }
-import ./dial { Beat, Position }
+import ./dial { Beat, Pace, Position }
 import ./hardware { Timer }
 import ./logbook { LineEvent, Logbook }
 
@@ -11,24 +11,27 @@ type Status = unknown | hurrying(until: Moment) | waiting | right
 pub type Line {
   pub readonly index: Size,
   pub readonly load: Load,
+  pub readonly pace: Pace,
   // Whether the pulse for the saved position may not have reached the clocks. After an outage
   // there's no telling, and so the pulse is repeated: only clocks that missed it will step.
   pub readonly is_owed_pulse: Bool,
   pub readonly fault: Fault? = none,  // what its last whole pulse showed
   status: Status = :unknown,
+  is_held_back: Bool = false,  // whether it has a step to take, in a beat that its pace allows
 }
   claim @is_owed_pulse or @fault is not some(:short | :open)
 
-pub fn Line.new(index: Size, load: Load) -> Line {
+pub fn Line.new(index: Size, load: Load, pace: Pace) -> Line {
   claim result.is_owed_pulse and result.fault is none
 
-  Line { index, load, is_owed_pulse: true }
+  Line { index, load, pace, is_owed_pulse: true }
 }
 
 // Decides whether the line steps in this beat, and returns the position to save for it.
 pub fn Line.begin_beat(edit self, hands: Position, beat: Beat, minute: Moment) -> Position {
-  // A line never moves on while it's owed a pulse. Otherwise it steps exactly if hurrying is best.
-  claim if not old @is_owed_pulse and dial.should_step(hands, beat, minute) {
+  // A line never moves on while it's owed a pulse. Otherwise it steps exactly if hurrying is best
+  // and its pace allows.
+  claim if not old @is_owed_pulse and dial.should_step(hands, @pace, beat, minute) {
     result == dial.next(hands) and @is_owed_pulse
   } else {
     result == hands and @is_owed_pulse == old @is_owed_pulse
@@ -38,6 +41,7 @@ pub fn Line.begin_beat(edit self, hands: Position, beat: Beat, minute: Moment) -
   claim @fault == old @fault
   claim before Logbook.note(_, event) { event is not :line(_, :faulty(_, _) | :healthy) }
 
+  @is_held_back = false
   if @is_owed_pulse {
     if @fault is none { @note(:repeating(hands)) }
     return hands
@@ -49,7 +53,7 @@ pub fn Line.begin_beat(edit self, hands: Position, beat: Beat, minute: Moment) -
     return hands
   }
 
-  match dial.plan(lag, dial.full_pace, beat) {
+  match dial.plan(lag, @pace, beat) {
     :wait(last) => {
       @set_status(:waiting, :waiting(hands, lag, minute + 1m * (last / beat.per_minute)))
       hands
@@ -58,6 +62,9 @@ pub fn Line.begin_beat(edit self, hands: Position, beat: Beat, minute: Moment) -
       is_ordinary_step = lag == 1 and @status == :right
       until = minute + 1m * (last / beat.per_minute)
       if not is_ordinary_step { @set_status(:hurrying(until), :hurrying(hands, lag, until)) }
+
+      @is_held_back = not beat.allows_step(@pace)
+      if @is_held_back { return hands }
 
       @is_owed_pulse = true
       dial.next(hands)
@@ -111,7 +118,9 @@ pub fn Line.finish_pulse(edit self, reading: Milliamps, hands: Position, sent: M
 }
 
 // Whether the line has nothing to do until the next minute.
-pub fn Line.is_idle(self) -> Bool { @is_stopped() or @status is :right | :waiting }
+pub fn Line.is_idle(self) -> Bool {
+  @is_stopped() or (@status is :right | :waiting and not @is_held_back)
+}
 
 fn Line.is_stopped(self) -> Bool { @fault is some(fault) and fault.stops_line() }
 

@@ -2,7 +2,7 @@
 // sends the pulses. So wherever the power fails, each clock is at its saved position or one step
 // short of it, and a repeat of that position's pulse brings them all there.
 import ./current { Load, Milliamps }
-import ./dial { Beat, Position }
+import ./dial { Beat, Pace, Position }
 import ./hardware { Eeprom, PowerOff, Pulse, Timer, Wires }
 import ./line { Line }
 import ./logbook { Logbook }
@@ -12,27 +12,30 @@ import ./timetable { Member, Timetable }
 // What the installer sets. It outlasts an outage, and only changes when the memory is replaced.
 pub type Settings {
   pub readonly loads: List<Load>,
+  pub readonly paces: List<Pace>,
   installed_hands: List<Position>,  // where they stood when the memory was fitted
   pub readonly memory_size: Size,
   pub readonly timetable: Timetable,
 }
-  claim @installed_hands.size == @loads.size
+  claim @installed_hands.size == @loads.size and @paces.size == @loads.size
   claim timetable.has_each_line_once(@timetable.groups, @loads.map(load => load.limit()))
 
 pub data MemoryTooSmall { needed: Size }
 
-// Takes each line's load, and where its hands stand.
-pub fn Settings.new(lines: [(Load, Position)], supply: Milliamps, memory_size: Size) -> Settings {
+pub data InstalledLine { load: Load, pace: Pace, hands: Position }
+
+pub fn Settings.new(lines: [InstalledLine], supply: Milliamps, memory_size: Size) -> Settings {
   claim if succeeds { result.timetable.supply == supply }
-  claim if succeeds { result.loads == lines.map(((load, _)) => load) }
+  claim if succeeds { result.loads == lines.map(line => line.load) }
 
   needed = memory.smallest_size(lines.size)
   if memory_size < needed { fail MemoryTooSmall { needed } }
 
-  loads = lines.map(((load, _)) => load)
+  loads = lines.map(line => line.load)
   Settings {
     loads,
-    installed_hands: lines.map(((_, hands)) => hands),
+    paces: lines.map(line => line.pace),
+    installed_hands: lines.map(line => line.hands),
     memory_size,
     timetable: Timetable(loads.map(load => load.limit()), supply, memory.save_time(lines.size)),
   }
@@ -100,7 +103,9 @@ pub fn run(settings: Settings) -> never fails PowerOff {
   }
 
   var master = Master {
-    lines: List.filled_by(settings.loads.size, index => Line(index, settings.loads[index])),
+    lines: List.filled_by(settings.loads.size, index => {
+      Line(index, settings.loads[index], settings.paces[index])
+    }),
     memory: Memory.load(settings.memory_size, settings.installed_hands, Timer.now()),
     targets: settings.installed_hands,
     pulses: [],
@@ -191,7 +196,7 @@ fn Master.save_steps(edit self, beat: Beat, minute: Moment) {
     }
   }
 
-  // Each line steps exactly if it isn't owed a pulse, and hurrying is best.
+  // Each line steps exactly if it isn't owed a pulse, hurrying is best and its pace allows.
   claim if succeeds { chose_well(old self, self, beat, minute) }
 
   // A line that steps is due its pulse at once, and one that was due stays so.
@@ -213,7 +218,7 @@ fn Master.save_steps(edit self, beat: Beat, minute: Moment) {
 spec fn chose_well(before: Master, after: Master, beat: Beat, minute: Moment) -> Bool {
   after.lines.size == before.lines.size and every index, line in before.lines {
     from = before.memory.saved.hands[index]
-    steps = not line.is_owed_pulse and dial.should_step(from, beat, minute)
+    steps = not line.is_owed_pulse and dial.should_step(from, line.pace, beat, minute)
     after.memory.saved.hands[index] == if steps { dial.next(from) } else { from }
   }
 }

@@ -1,6 +1,7 @@
 // Puts the master in the simulated station, and starts it again after each outage.
+import ./dial
 import ./hardware { Eeprom, PowerOff, Timer, Wires }
-import ./master { Settings }
+import ./master { InstalledLine, Settings }
 import ./scenario { Scenario }
 import ./station { Station }
 
@@ -9,7 +10,12 @@ pub fn install(scenario: Scenario) -> Settings {
   claim if succeeds { result.timetable.supply == scenario.supply }
   claim if succeeds { result.loads == scenario.wires.map(wire => wire.load()) }
 
-  lines = scenario.wires.map(wire => (wire.load(), wire.position))
+  lines = scenario.wires.map(wire => InstalledLine {
+    load: wire.load(),
+    pace: dial.full_pace,
+    hands: wire.position,
+  })
+
   Settings(lines, scenario.supply, scenario.memory.size)
 }
 
