@@ -83,7 +83,14 @@ fn run(options: Options) -> Bool {
   settings = install(given)
   groups = settings.timetable.groups.size.with_noun("group", "groups")
   rate = settings.timetable.beats_per_minute
-  Console.print("The lines are pulsed in {groups}, and can hurry at {rate} steps a minute.\n")
+  Console.print("The lines are pulsed in {groups}, and can hurry at {rate} steps a minute.")
+  for index, pace in settings.paces {
+    if pace < rate {
+      Console.print("{given.wires[index].name} is limited to {pace} steps a minute.")
+    }
+  }
+
+  Console.print("")
 
   var report = Report(given.wires, shows_pulses: options.pulses)
   station = with Logbook = edit report { simulation.run(given, settings) }

@@ -930,3 +930,108 @@ test "a new memory that wears out is listed with its own time" with scenarios {
     expect run_command("", input: input) == CommandResult { exit_code: 1, stdout }
   })
 }
+
+test "a pace that's out of range, or given twice, is refused" with scenarios {
+  station = "run 2027-01-08 06:00 for 10m\nsupply 100mA\nline tower 45mA face\n"
+  with_tool(() => {
+    expect run_command("", input: station + "pace tower 61\n")
+      == refusal("line 4: expected 2 to 60 steps a minute, but found 61")
+    expect run_command("", input: station + "pace tower 12\npace tower 12\n")
+      == refusal("line 5: `pace tower` is given twice")
+  })
+}
+
+test "a tower catches up at its pace, while the platform hurries at full speed" with scenarios {
+  input = """
+    run 2027-01-08 06:00 for 3h
+    supply 100mA
+    line up 12mA north south
+    line tower 45mA face
+    pace tower 12
+    outage 2027-01-08 06:15:30 for 2h10m
+    """
+
+  stdout = """
+    The lines are pulsed in 2 groups, and can hurry at 57 steps a minute.
+    tower is limited to 12 steps a minute.
+
+    2027-01-08 06:00:00.000  power on
+    2027-01-08 06:00:00.000  up: repeating the + pulse for 6:00
+    2027-01-08 06:00:00.000  tower: repeating the + pulse for 6:00
+    2027-01-08 06:00:00.500  tower: right at 6:00
+    2027-01-08 06:00:01.000  up: right at 6:00
+    2027-01-08 06:15:30.000  POWER FAILED
+    2027-01-08 08:25:30.000  power on
+    2027-01-08 08:25:30.526  up: repeating the - pulse for 6:15
+    2027-01-08 08:25:30.526  tower: repeating the - pulse for 6:15
+    2027-01-08 08:25:31.578  up: shows 6:15, 130 min slow; hurrying until 08:27
+    2027-01-08 08:25:31.578  tower: shows 6:15, 130 min slow; hurrying until 08:37
+    2027-01-08 08:27:50.497  up: right at 8:27
+    2027-01-08 08:37:20.527  tower: right at 8:37
+
+    Dials at 2027-01-08 09:00:00.000:
+      up     north  9:00  right
+      up     south  9:00  right
+      tower  face   9:00  right
+
+    Supply: 45 mA at most, of 100 mA.
+    Memory: 3 of 100,000 writes used on the most worn byte.
+
+    Nothing needs inspection.
+
+    """
+
+  with_tool(() => {
+    expect run_command("", input: input) == CommandResult { stdout }
+  })
+}
+
+test "the paces that are below the rate are named, in the order that their lines were declared"
+    with scenarios {
+  input = """
+    run 2027-01-08 06:00 for 10m
+    supply 100mA
+    line up 12mA north south
+    line tower 45mA face
+    line down 12mA east
+    hands up 4:00
+    hands tower 6:07
+    hands down 5:00
+    pace down 30
+    pace tower 5
+    pace up 57
+    """
+
+  stdout = """
+    The lines are pulsed in 2 groups, and can hurry at 57 steps a minute.
+    tower is limited to 5 steps a minute.
+    down is limited to 30 steps a minute.
+
+    2027-01-08 06:00:00.000  power on
+    2027-01-08 06:00:00.000  up: repeating the + pulse for 4:00
+    2027-01-08 06:00:00.000  tower: repeating the - pulse for 6:07
+    2027-01-08 06:00:00.000  down: repeating the + pulse for 5:00
+    2027-01-08 06:00:01.052  up: shows 4:00, 120 min slow; hurrying until 06:02
+    2027-01-08 06:00:01.052  tower: shows 6:07, 7 min fast; waiting until 06:07
+    2027-01-08 06:00:01.052  down: shows 5:00, 60 min slow; hurrying until 06:02
+    2027-01-08 06:02:03.681  down: right at 6:02
+    2027-01-08 06:02:08.945  up: right at 6:02
+    2027-01-08 06:07:00.000  tower: right at 6:07
+
+    Dials at 2027-01-08 06:10:00.000:
+      up     north  6:10  right
+      up     south  6:10  right
+      tower  face   6:10  right
+      down   east   6:10  right
+
+    Supply: 45 mA at most, of 100 mA.
+    Memory: 2 of 100,000 writes used on the most worn byte.
+
+    Nothing needs inspection.
+
+    """
+
+  with_tool(() => {
+    expect run_command("", input: input) == CommandResult { stdout }
+  })
+}

@@ -1,7 +1,7 @@
 // Reads the description of a station and its troubles. README.md gives the format.
 import time
 import ./current { Rating }
-import ./dial { Position }
+import ./dial { Pace, Position }
 import ./spans { Span, Spans }
 import ./wire { Movement, Wire }
 
@@ -17,6 +17,7 @@ pub data Scenario {
   supply: Rating,
   memory: MemoryRating,
   wires: List<Wire>,
+  paces: List<Pace>,  // one for each wire
   outages: Spans,
   visits: List<Visit>,
   replacements: List<Moment>,  // when a blank memory goes in, which is in an outage or at its end
@@ -31,6 +32,7 @@ data DraftLine {
   coil: Rating,
   unplugged: Map<Text, List<Span>>,  // has every dial's name
   hands: Position? = none,
+  pace: Pace? = none,
   shorts: List<Span> = [],
   breaks: List<Span> = [],
   visits: List<Moment> = [],
@@ -57,6 +59,7 @@ table Keyword | form: Str {
   unplug      | "unplug LINE DIAL DATE TIME for LENGTH"
   visit       | "visit LINE DATE TIME"
   replace     | "replace memory DATE TIME for LENGTH"
+  pace        | "pace LINE N"
 }
 
 pub fn parse(text: Str) -> Scenario fails Invalid {
@@ -73,6 +76,7 @@ pub fn parse(text: Str) -> Scenario fails Invalid {
     supply,
     memory: draft.memory else MemoryRating {},
     wires: draft.lines.map((name, line) => line.install(name, run)),
+    paces: draft.lines.map((_, line) => line.pace else dial.full_pace),
     outages: troubles_of(run, draft.outages),
     visits: draft.visits(run),
     replacements: moments_of(run, draft.replacements),
@@ -130,6 +134,7 @@ fn Draft.add(edit self, line: Str) {
       @outages.push(switched_off)
       @replacements.push(switched_off.end)
     }
+    (:pace, [name, steps]) => set_once(edit @line(name).pace, parse_pace(steps), "pace {name}")
     else => fail Mistake { message: "expected `{keyword.form}`" }
   }
 }
@@ -248,6 +253,12 @@ fn parse_hands(word: Str) -> Position {
   }
 
   fail expected("a dial's time such as 5:50", word)
+}
+
+fn parse_pace(word: Str) -> Pace {
+  if word.to_int() is some(number) and Pace.of(number) is some(pace) { return pace }
+
+  fail expected("2 to {dial.full_pace} steps a minute", word)
 }
 
 fn expected(wanted: Str, found: Str) -> Mistake {

@@ -15,6 +15,7 @@ const every_statement = """
   unplug up south 2027-01-09 03:00 for 1h
   visit down 2027-01-09 04:00
   replace memory 2027-01-09 05:00 for 10m
+  pace down 12
   """
 
 fn at(text: Str) -> Moment { time.parse(text) else panic("not a time") }
@@ -30,6 +31,7 @@ test "every kind of statement" {
   [up, down] = scenario.wires else panic("expected two lines")
   expect up.clocks.map(clock => "{clock.name} {clock.hands}") == ["north 360", "south 360"]
   expect down.coil == 20 and down.clocks[0].hands == 350
+  expect scenario.paces == [dial.full_pace, 12]
   expect up.shorts.current_or_next(scenario.run.start)?.end == at("2027-01-09T01:01:30Z")
   expect down.breaks.current_or_next(scenario.run.start)?.end == at("2027-01-09T02:05:00Z")
   expect scenario.visits == [Visit { time: at("2027-01-09T04:00:00Z"), line: 1 }]
@@ -71,7 +73,17 @@ test complaint {
   "visit up 2027-01-08 6pm"                => "4: expected a time such as 06:00 or 06:00:00.250, but found 6pm"
   "replace up 2027-01-08 18:05 for 1m"     => "4: expected `replace memory DATE TIME for LENGTH`"
   "replace memory 2027-01-08 18:05"        => "4: expected `replace memory DATE TIME for LENGTH`"
-  "snow"                                   => "4: expected one of run, supply, memory, line, hands, outage, short, open, unplug, visit, replace, but found snow"
+  "pace up 2"                              => "accepted"
+  "pace up 60"                             => "accepted"
+  "pace up 1"                              => "4: expected 2 to 60 steps a minute, but found 1"
+  "pace up 61"                             => "4: expected 2 to 60 steps a minute, but found 61"
+  "pace up -12"                            => "4: expected 2 to 60 steps a minute, but found -12"
+  "pace up 2.5"                            => "4: expected 2 to 60 steps a minute, but found 2.5"
+  "pace up 18446744073709551628"           => "4: expected 2 to 60 steps a minute, but found 18446744073709551628"
+  "pace up"                                => "4: expected `pace LINE N`"
+  "pace down 12\nline down 12mA hall"      => "4: no line named down comes before this"
+  "pace up 60\npace up 60"                 => "5: `pace up` is given twice"
+  "snow"                                   => "4: expected one of run, supply, memory, line, hands, outage, short, open, unplug, visit, replace, pace, but found snow"
 }
 
 test "a visit counts from the run's start to its end, and may be given twice" {

@@ -1,5 +1,4 @@
 // Puts the master in the simulated station, and starts it again after each outage.
-import ./dial
 import ./hardware { Eeprom, PowerOff, Timer, Wires }
 import ./master { InstalledLine, Settings }
 import ./scenario { Scenario }
@@ -10,10 +9,9 @@ pub fn install(scenario: Scenario) -> Settings {
   claim if succeeds { result.timetable.supply == scenario.supply }
   claim if succeeds { result.loads == scenario.wires.map(wire => wire.load()) }
 
-  lines = scenario.wires.map(wire => InstalledLine {
-    load: wire.load(),
-    pace: dial.full_pace,
-    hands: wire.position,
+  lines = List.filled_by(scenario.wires.size, index => {
+    wire = scenario.wires[index]
+    InstalledLine { load: wire.load(), pace: scenario.paces[index], hands: wire.position }
   })
 
   Settings(lines, scenario.supply, scenario.memory.size)
