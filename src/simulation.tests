@@ -1,6 +1,6 @@
 import ./logbook { Event, LineEvent, Logbook }
 import ./current { Fault, Milliamps }
-import ./dial
+import ./dial { Pace }
 import ./hardware { Pulse }
 import ./mishaps {
   Call, Calls, Harm, Log, Minute, Mishap, Mishaps, Offset, Track, Visited, expected_visits,
@@ -272,14 +272,25 @@ data CatchUp { hurries: Bool, right_in_minute: Int, pulsed_in_beats: List<Int> }
 
 // Races a hurried dial against a stopped one, from the beat after the repeated pulse. The winner
 // then steps once a minute, up to the last minute of the run.
-fn best_catch_up(hands: Int, rate: Int, repeat_beat: Int, last_minute: Int) -> CatchUp {
+fn best_catch_up(
+  hands: Int,
+  rate: Int,
+  repeat_beat: Int,
+  last_minute: Int,
+  pace: Int = 60,
+) -> CatchUp {
+  own_beats = Set.of(List.filled_by(pace, step => step * rate / pace))
   var beat = repeat_beat, hurried = hands, pulses: List<Int> = [repeat_beat]
   loop {
     beat += 1
     right = (360 + beat / rate) % 720
-    hurried = (hurried + 1) % 720
-    pulses.push(beat)
-    if hands != right and hurried != right { continue }
+    steps = own_beats.has(beat % rate)
+    if steps {
+      hurried = (hurried + 1) % 720
+      pulses.push(beat)
+    }
+
+    if hands != right and not (steps and hurried == right) { continue }
 
     if hands == right { pulses.truncate(1) }
     for minute in beat / rate + 1..=last_minute { pulses.push(minute * rate) }
@@ -346,6 +357,48 @@ test "at a slow rate, each line catches up the sooner way, in the very beats tha
   }
 }
 
+type RepeatBeat = Int where 0 <= it < 57
+type Behind = Int where 2 <= it < 720
+
+// Returns the statements that give the three lines these paces.
+fn pace_text(paces: [Pace; 3]) -> Text {
+  Track.all.map(track => "pace {track.name} {paces[Int(track)]}").join("\n")
+}
+
+fn expect_best_catch_ups(paces: [Pace; 3], lags: [Behind; 3], repeat_beat: RepeatBeat) {
+  hands = lags.map(lag => (360 + (repeat_beat + 1) / 57 - lag).floor_mod(720))
+  var statements = "{pace_text(paces)}\noutage @ 05:00 for {1h + 1m / 57 * repeat_beat}"
+  for track in Track.all {
+    statements.add("\nhands {track.name} {dial.text(hands[Int(track)])}")
+  }
+
+  run = outcome("370m", statements)
+  expect run.all_show(10)
+  for index, actual in run.catch_ups(57) {
+    expect actual == best_catch_up(hands[index], 57, repeat_beat, 370, paces[index])
+  }
+}
+
+test "each line catches up the sooner way for its own pace, in the very beats that it should" (
+  paces: [Pace; 3],
+  lags: [Behind; 3],
+  repeat_beat: RepeatBeat,
+) {
+  expect_best_catch_ups(paces, lags, repeat_beat)
+}
+
+test "at every pace, a line changes from hurrying to waiting at just the right lag" {
+  pace = each(2..=60)
+  even = 720 - 720 / min(pace, 57)
+  expect_best_catch_ups([pace; 3], [even - 1, even, even + 1], each(0, 30, 56))
+}
+
+test "a pace that's as high as the rate changes nothing" (mishaps: Mishaps, hands: dial.Position) {
+  statements = "hands up {dial.text(hands)}\n{script(mishaps, [])}"
+  expect outcome("10m", "{pace_text([57, 58, 60])}\n{statements}").log
+    == outcome("10m", statements).log
+}
+
 // A station whose EEPROM stalls before its first writes, so that a save can take any time at all.
 data Sluggish { station: Station, stalls: List<Duration> }
 
@@ -399,13 +452,15 @@ fn Outcome.expect_true_log(self, line: Int) {
 type MinutesFast = Int where -12 <= it <= 12
 type Stalls = List<u16> where it.size <= 40
 
-test "however long saves take, the log is true and the dials end up right" (
+// Runs the three lines for an hour, with stalls before the first writes.
+fn sluggish_outcome(
   up: MinutesFast,
   down: MinutesFast,
   stall_ms: Stalls,
-) {
+  paces: Str = "",
+) -> Outcome {
   hands = "hands up {dial.text(360 + up)}\nhands down {dial.text(360 + down)}"
-  given = scenario.parse("run 1970-01-01 06:00 for 1h\n{lines}\n{hands}")
+  given = scenario.parse("run 1970-01-01 06:00 for 1h\n{lines}\n{hands}\n{paces}")
   var slow = Sluggish { station: Station(given), stalls: stall_ms.map(ms => 1ms * Int(ms)) }
   var log = Log {}
   with Logbook = edit log {
@@ -413,8 +468,34 @@ test "however long saves take, the log is true and the dials end up right" (
     with Timer, Eeprom, Wires = edit slow { expect master.run(install(given)) fails PowerOff {} }
   }
 
-  run = Outcome { station: slow.station, log }
+  Outcome { station: slow.station, log }
+}
+
+test "however long saves take, the log is true and the dials end up right" (
+  up: MinutesFast,
+  down: MinutesFast,
+  stall_ms: Stalls,
+) {
+  run = sluggish_outcome(up, down, stall_ms)
   for line in 0..3 { run.expect_true_log(line) }
+  expect run.all_show(420)
+}
+
+test "however long saves take, a line keeps to its pace, and its log is true" (
+  up: MinutesFast,
+  down: MinutesFast,
+  stall_ms: Stalls,
+  paces: [Pace; 3],
+) {
+  run = sluggish_outcome(up, down, stall_ms, pace_text(paces))
+  for track in Track.all {
+    run.expect_true_log(Int(track))
+
+    // The first pulse is the repeat, which moves nothing.
+    steps = run.log.pulses(track)[1..].map(pulse => pulse.start.round_down(1m))
+    expect steps.all(minute => steps.count(other => other == minute) <= paces[Int(track)])
+  }
+
   expect run.all_show(420)
 }
 
