@@ -1,5 +1,6 @@
 // The arithmetic of a twelve-hour dial: where its hands are, which pulse moves them, and how to get
 // them back to the right time.
+part dial_pace
 
 pub const minutes_per_turn = 720
 pub const max_beats_per_minute = 60  // A hurrying line averages a step a second at most.
@@ -68,19 +69,27 @@ pub fn lag(hands: Position, right: Position) -> Lag {
 // Whether a line with this pace may step in this beat.
 pub fn Beat.allows_step(self, pace: Pace) -> Bool {
   claim result
-    == (pace >= @per_minute or any step in 0..pace { step * @per_minute / pace == @number })
+    == (pace >= @per_minute or any step in 0..pace { beat_of(pace, @per_minute, step) == @number })
 
+  proof finds_own_beat(pace, self)
   pace >= @per_minute or @steps_before(pace) * @per_minute / pace == @number
 }
 
 // Returns how many of this minute's earlier beats allow a step.
 fn Beat.steps_before(self, pace: Pace) -> Size {
+  claim result == steps_allowed(pace, @per_minute, @number)
+
   if pace >= @per_minute { @number } else { (@number * pace).ceil_div(@per_minute) }
 }
 
 // How many beats before this one allow a step, from the start of the current minute.
 spec fn steps_allowed(pace: Pace, per_minute: BeatsPerMinute, beat: Int) -> Int {
   (beat * min(pace, per_minute)).ceil_div(per_minute)
+}
+
+// Steps are numbered like beats, from the first that the current minute allows.
+spec fn beat_of(pace: Pace, per_minute: BeatsPerMinute, step: Int) -> Int {
+  step * per_minute / min(pace, per_minute)
 }
 
 // Whether hands that step whenever their pace allows are right by the end of this beat.
@@ -118,11 +127,12 @@ pub fn plan(lag: Lag, pace: Pace, now: Beat) -> Plan {
   claim if lag == 1 and now.allows_step(pace) { result == :hurry(now.number) }
   claim if lag == minutes_per_turn - 1 { result == :wait(now.per_minute) }
 
-  // Steps are numbered like beats, from the first that this minute allows. If time stood still,
-  // this one would be the last. Each new minute on the way adds one.
+  // If time stood still, this step would be the last. Each new minute on the way adds one.
   last_step = now.steps_before(pace) + lag - 1
   rate = min(pace, now.per_minute)
-  hurried = (last_step + max(last_step - 1, 0) / (rate - 1)) * now.per_minute / rate
+  final_step = last_step + max(last_step - 1, 0) / (rate - 1)
+  hurried = final_step * now.per_minute / rate
+  proof is_first_right(lag, pace, now, final_step)
   waited = (minutes_per_turn - lag) * now.per_minute
   if hurried < waited { :hurry(hurried) } else { :wait(waited) }
 }

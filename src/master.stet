@@ -27,6 +27,7 @@ pub data InstalledLine { load: Load, pace: Pace, hands: Position }
 pub fn Settings.new(lines: [InstalledLine], supply: Milliamps, memory_size: Size) -> Settings {
   claim if succeeds { result.timetable.supply == supply }
   claim if succeeds { result.loads == lines.map(line => line.load) }
+  claim if succeeds { result.paces == lines.map(line => line.pace) }
 
   needed = memory.smallest_size(lines.size)
   if memory_size < needed { fail MemoryTooSmall { needed } }
@@ -68,6 +69,7 @@ type Master {
   claim every index, line in @lines { line.index == index }
 
 spec fn Master.loads(self) -> [Load] { @lines.map(line => line.load) }
+spec fn Master.paces(self) -> [Pace] { @lines.map(line => line.pace) }
 
 // Runs from when the power comes on until it fails.
 pub fn run(settings: Settings) -> never fails PowerOff {
@@ -145,8 +147,13 @@ spec fn was_checked(index: Int, line: Line) -> Bool {
 
 // Saves the beat's steps, and then pulses the lines a group at a time.
 fn Master.run_beat(edit self, settings: Settings, beat: Beat, minute: Moment) {
-  proved require @loads() == settings.loads
-  claim @loads() == settings.loads
+  proved require @loads() == settings.loads and @paces() == settings.paces
+  claim @loads() == settings.loads and @paces() == settings.paces
+
+  // No line moves on in a beat that the pace set for it doesn't allow.
+  claim every index, pace in settings.paces {
+    beat.allows_step(pace) or @memory.saved.hands[index] == (old @memory).saved.hands[index]
+  }
 
   // The steps are the ones that the lines' plans call for.
   claim if succeeds { chose_well(old self, self, beat, minute) }
@@ -167,7 +174,7 @@ fn Master.run_beat(edit self, settings: Settings, beat: Beat, minute: Moment) {
   spec planned = @lines
   spec saved = @memory
   for done, group in settings.timetable.groups {
-    invariant @loads() == settings.loads and @memory == saved
+    invariant @loads() == settings.loads and @paces() == settings.paces and @memory == saved
     invariant every index, line in planned {
       if timetable.places(settings.timetable.groups[..done], index) == 0 {
         @lines[index] == line
@@ -182,7 +189,8 @@ fn Master.run_beat(edit self, settings: Settings, beat: Beat, minute: Moment) {
 
 // One record covers all the lines that step in this beat.
 fn Master.save_steps(edit self, beat: Beat, minute: Moment) {
-  claim @loads() == (old self).loads()
+  claim @loads() == (old self).loads() and @paces() == (old self).paces()
+  claim if fails { @memory.saved == old @memory.saved }
 
   // A saved position only moves by one step, once its last pulse has got through.
   claim if succeeds {
@@ -233,7 +241,8 @@ spec fn moved_safely(before: Line, from: Position, after: Line, to: Position) ->
 
 fn Master.pulse_group(edit self, group: [Member], beat: Beat) {
   proved require every member in group { member.line < @lines.size }
-  claim @loads() == (old self).loads() and @memory == old @memory
+  claim @loads() == (old self).loads() and @paces() == (old self).paces()
+  claim @memory == old @memory
 
   // Every line in the group that's due is sent a pulse, and the other lines are left as they are.
   claim if succeeds {

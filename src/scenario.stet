@@ -21,7 +21,7 @@ pub data Scenario {
   outages: Spans,
   visits: List<Visit>,
   replacements: List<Moment>,  // when a blank memory goes in, which is in an outage or at its end
-}
+} where paces.size == wires.size
 
 pub data Invalid { line_number: Int?, message: Text }
 

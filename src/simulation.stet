@@ -8,6 +8,7 @@ import ./station { Station }
 pub fn install(scenario: Scenario) -> Settings {
   claim if succeeds { result.timetable.supply == scenario.supply }
   claim if succeeds { result.loads == scenario.wires.map(wire => wire.load()) }
+  claim if succeeds { result.paces == scenario.paces }
 
   lines = List.filled_by(scenario.wires.size, index => {
     wire = scenario.wires[index]
