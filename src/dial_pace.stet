@@ -38,9 +38,7 @@ proof fn comes_before(pace: Pace, per_minute: BeatsPerMinute, step: Int, beat: I
 
   rate = min(pace, per_minute)
   minutes = step / rate
-  prove minutes * rate <= step < (minutes + 1) * rate
   prove minutes * per_minute * rate <= step * per_minute < (minutes + 1) * per_minute * rate
-  prove minutes * per_minute <= beat_of(pace, per_minute, step) < (minutes + 1) * per_minute
 }
 
 proof fn minutes_are_alike(pace: Pace, per_minute: BeatsPerMinute, minutes: Int, number: Int) {
@@ -56,10 +54,6 @@ proof fn finds_own_beat(pace: Pace, now: Beat) {
     (beat_of(pace, now.per_minute, first) == now.number)
       == any step in 0..pace { beat_of(pace, now.per_minute, step) == now.number }
   }
-
-  prove if pace < now.per_minute and beat_of(pace, now.per_minute, first) == now.number {
-    0 <= first < pace
-  }
 }
 
 proof fn counts_one_beat(pace: Pace, now: Beat) {
@@ -67,8 +61,6 @@ proof fn counts_one_beat(pace: Pace, now: Beat) {
     == steps_allowed(pace, now.per_minute, now.number) + if now.allows_step(pace) { 1 } else { 0 }
 
   first = steps_allowed(pace, now.per_minute, now.number)
-  comes_before(pace, now.per_minute, first, now.number)
-  comes_before(pace, now.per_minute, first, now.number + 1)
   comes_before(pace, now.per_minute, first + 1, now.number + 1)
 }
 
@@ -84,20 +76,16 @@ proof fn is_first_right(lag: Int, pace: Pace, now: Beat, step: Int) {
   claim last >= now.number and hurrying_is_right(lag, pace, now, last)
   claim every beat in now.number..last { not hurrying_is_right(lag, pace, now, beat) }
 
-  gains_enough(rate, enough, step, 0)
+  gains_enough(rate, enough, step)
   comes_before(pace, now.per_minute, step, now.number)
   comes_before(pace, now.per_minute, step, last + 1)
   prove every beat in now.number..last { not hurrying_is_right(lag, pace, now, beat) } by {
     latest = steps_allowed(pace, now.per_minute, beat + 1) - 1
-    comes_before(pace, now.per_minute, step, beat + 1)
     comes_before(pace, now.per_minute, latest, beat + 1)
-    gains_enough(rate, enough, step, latest)
-    prove latest / rate <= beat / now.per_minute
   }
 }
 
-proof fn gains_enough(rate: Pace, enough: Int, step: Int, other: Int) {
-  require enough >= 0 and other >= 0 and step == enough + max(enough - 1, 0) / (rate - 1)
+proof fn gains_enough(rate: Pace, enough: Int, step: Int) {
+  require enough >= 0 and step == enough + max(enough - 1, 0) / (rate - 1)
   claim step - step / rate == enough
-  claim if other < step { other - other / rate < enough }
 }
