@@ -29,10 +29,14 @@ awk "$when"' BEGIN {
 }' > in
 expect_run 1 40
 
+# The same again, with paces from 2 to 51.
+cp in unpaced
+awk 'BEGIN { for (i = 0; i < 8; i++) print "pace l" i " " 2 + 7 * i }' >> in
+expect_run 1 40
+
 # The same years with a memory that wears out in hours, 20,000 replacements and 100,000 visits. On
 # the last day every line is signed off, and a new memory each minute lets the clocks catch up.
-sed 's/100000 writes/2 writes/' in > worn
-mv worn in
+sed 's/100000 writes/2 writes/' unpaced > in
 awk "$when"' BEGIN {
   srand(2)
   for (i = 0; i < 10000; i++) print "unplug l" i % 8 " c " when() " for " int(1 + rand() * 6000) "s"
