@@ -20,6 +20,7 @@ A `#` starts a comment at the start of a line or after white space. Any other `#
 | `memory 256 bytes 100000 writes` | The EEPROM's size, up to 65,536, and each byte's life. The default is 1024 and 100000 |
 | `line up 12mA north south` | A line, the current of one clock's coil, and its dials |
 | `hands up 5:50` | What the line shows at the start, if that isn't the right time |
+| `pace up 12` | The most steps that the line may take in a minute, from 2 to 60. Without one, it hurries at full speed |
 | `outage 2027-01-08 07:15:00.728 for 2h10m` | A power cut |
 | `short up 2027-01-08 11:00 for 25m` | A short across the line |
 | `open up 2027-01-08 12:00 for 90s` | A broken wire |
@@ -27,10 +28,10 @@ A `#` starts a comment at the start of a line or after white space. Any other `#
 | `visit up 2027-01-15 15:00` | A lineman sets the line's dials, and signs it off if it has no fault then |
 | `replace memory 2027-01-16 02:00 for 10m` | An outage, at the end of which a blank memory goes in |
 
-NOTES.md has the exact rules for visits and replacements.
+NOTES.md has the exact rules for paces, visits and replacements.
 
 ## How it works
-- **Beats.** The lines are packed into groups that the supply can drive at once, though not always the fewest. A beat has time for one save and a 500 ms pulse for each group, and a hurrying line steps once in each. There are at most 60 beats in a minute, and a station that can't fit 2 is refused.
+- **Beats.** The lines are packed into groups that the supply can drive at once, though not always the fewest. A beat has time for one save and a 500 ms pulse for each group, and a hurrying line steps once in each. One with a pace steps in only that many of a minute's beats, spread evenly from the first. There are at most 60 beats in a minute, and a station that can't fit 2 is refused.
 - **Cuts.** A position is saved before its pulse is sent, and its polarity follows from whether the minute is even. After an outage the master repeats that pulse, which moves only the clocks that missed it.
 - **Current.** A line's driver is limited to one coil more than the line should draw, and that much of the supply is set aside for it. A short or an open line is held and tried each minute, and then catches up. A line that has lost only some clocks goes on.
 - **Inspection.** A fault counts once for each unbroken series of its line's whole pulses that show it. A whole pulse that's healthy, or shows a different fault, ends the series, and an outage or a cut pulse doesn't. So a fault that clears and returns in the dark counts once. The log still repeats a fault after each outage. Signing off takes a line's findings off the list, and replacing the memory takes that off, so the list and the exit code cover only what's outstanding.
@@ -47,8 +48,8 @@ The numbers are those of the rules in NOTES.md. The proofs cover the master one 
 - Tested: the dials end up right, with a cut in every millisecond of a beat, and under generated mixes of outages and faults.
 
 **2. A line hurries or waits, whichever is sooner.**
-- Proved: the plan names the first beat in which either way would be right, and chooses a way that is. In each beat, a line that isn't owed a pulse steps exactly when its plan is to hurry. The right time is the minutes since noon or midnight, and the next beat is the first that starts at or after the given time.
-- Tested: a beat's save and pulses end in time, the master sleeps through no beat that a line needs, and the log promises the right minute, or corrects itself if a slow save loses a beat. Whole runs at 2, 3 and 7 beats a minute match a race between a hurried dial and a stopped one, pulse for pulse, for every lag from 2 to 719.
+- Proved: the plan names the first beat in which either way would be right, counting just the beats that the line's pace allows, and chooses a way that is. In each beat, a line that isn't owed a pulse steps exactly when its plan is to hurry and its pace allows that beat. The right time is the minutes since noon or midnight, and the next beat is the first that starts at or after the given time.
+- Tested: a beat's save and pulses end in time, the master sleeps through no beat that a line needs, and the log promises the right minute, or corrects itself if a slow save loses a beat. Whole runs at 2, 3 and 7 beats a minute match a race between a hurried dial and a stopped one, pulse for pulse, for every lag from 2 to 719. So do runs at 57 beats a minute with generated paces and lags, and with every pace at the lags where waiting starts to win.
 
 **3. The supply is never overloaded.**
 - Proved: each line of the scenario is in exactly one group, and each of its pulses has the limit for its own clocks. The limits of the pulses that are on together never add up to more than the supply, and a simulated line never draws more than that limit.
@@ -91,6 +92,11 @@ The numbers are those of the rules in NOTES.md. The proofs cover the master one 
 - Proved: before a memory is taken out, the positions that a restart would find in it are put in the master's settings, with no writes. A new memory is blank, and a restart with a blank memory finds the positions in the settings. These aren't joined into one claim, so it's only tested that the next restart is given those settings.
 - Tested: the master goes on from where it would after an outage, for a replacement in each millisecond of a beat, even as the memory wears out. The dials end up right with a cut or another replacement in each millisecond of the first save, and under generated mixes with memories that wear out.
 
-Only tested: reading scenarios, telling the master the memory's size and where the hands were installed, the simulated station's timing and readings, passing each pulse on to its line's clocks, printing the log and the inspection list, passing the master's notes and tallies to the report, and which stations are refused.
+**13. No dial takes more steps in a minute's beats than its pace.**
+- Proved: the master has the scenario's pace for each line, and a saved position moves only in a beat that its line's pace allows, by one step. Those are the beats that NOTES.md gives. A minute has as many as the pace, or all of its beats if that's fewer, and its first beat is always one.
+- Tested: that the dials themselves keep to the pace, with repeats and tries, under generated mishaps and visits, and when a cut step is repeated in the next minute. With slow saves, the pulses do.
+- Counted once: a cut pulse's step that a lineman undoes, and the repeat makes again. See the open question in NOTES.md.
 
-Ten years of 8 lines and 40 dials, with 100,000 outages, take about 4 seconds.
+Only tested: reading scenarios, telling the master the memory's size and where the hands were installed, the simulated station's timing and readings, passing each pulse on to its line's clocks, printing the paces, the log and the inspection list, passing the master's notes and tallies to the report, and which stations are refused.
+
+Ten years of 8 lines and 40 dials, with 100,000 outages, take about 4 seconds. The master wakes in every beat while a line hurries, so ten years in which 8 lines spend half of the time hurrying at a pace of 2 take about 20.
