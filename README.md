@@ -40,16 +40,18 @@ NOTES.md has the exact rules for paces, visits and replacements.
 The master is src/master.stet and what it imports, and reaches its devices through src/hardware.stet. src/station.stet simulates them, and the lineman.
 
 ## What's proved, and what's tested
-The numbers are those of the rules in NOTES.md. The proofs cover the master one start, beat or save at a time. That a whole run keeps the rules, from one outage to the next, is only tested.
+The numbers are those of the rules in NOTES.md. A line's *saved position* is where the master's memory says that its hands are, or are about to be. The line is *owed a pulse* until the pulse for that position has got through. A *whole* pulse is one that no outage cuts.
+
+The proofs cover the master one start, beat or save at a time. That a whole run keeps the rules is only tested. That includes going on after an outage, running no beat twice, and sleeping through none that a line needs.
 
 **1. No clock gains or loses a step.**
 - Proved: after a restart every line is owed a pulse. A saved position moves one step at a time, never while its line is owed a pulse, and is saved before any of that beat's pulses. Unless the power or the memory fails, a line that steps is pulsed in the same beat, and so is one that's owed a pulse, though a shorted or open line waits for a minute's first beat. A line stops being owed only when its own pulse ran to its end, and read as neither a short nor an open line.
-- Proved: every pulse has the polarity of its line's saved position, which is the opposite of the position before. Such a pulse leaves a simulated clock that's there already, and brings one that's a step short there if it lasts long enough.
-- Tested: the dials end up right, with a cut in every millisecond of a beat, and under generated mixes of outages and faults.
+- Proved: every pulse has the polarity of its line's saved position, which is the opposite of the position before. Such a pulse doesn't move a simulated clock that already shows that position. One that's a step behind catches up, if the pulse lasts long enough.
+- Tested: dials that stay plugged in end up right, with a cut in every millisecond of a beat, and under generated mixes of outages and faults.
 
 **2. A line hurries or waits, whichever is sooner.**
-- Proved: the plan names the first beat in which either way would be right, counting just the beats that the line's pace allows, and chooses a way that is. In each beat, a line that isn't owed a pulse steps exactly when its plan is to hurry and its pace allows that beat. The right time is the minutes since noon or midnight, and the next beat is the first that starts at or after the given time.
-- Tested: a beat's save and pulses end in time, the master sleeps through no beat that a line needs, and the log promises the right minute, or corrects itself if a slow save loses a beat. Whole runs at 2, 3 and 7 beats a minute match a race between a hurried dial and a stopped one, pulse for pulse, for every lag from 2 to 719. So do runs at 57 beats a minute with generated paces and lags, and with every pace at the lags where waiting starts to win.
+- Proved: a line's plan is the sooner of hurrying at its pace and waiting, and names the first beat in which it will be right. A line that isn't owed a pulse steps exactly when its plan is to hurry and its pace allows that beat. The arithmetic that gives the right time, and the start of the next beat, is proved too.
+- Tested: a beat's save and pulses end in time, and the log promises the right minute, or corrects itself if a slow save loses a beat. Whole runs at 2, 3 and 7 beats a minute match a race between a hurried dial and a stopped one, pulse for pulse, for every lag from 2 to 719. So do runs at 57 beats a minute with generated paces and lags, and with every pace at the lags where waiting starts to win.
 
 **3. The supply is never overloaded.**
 - Proved: each line of the scenario is in exactly one group, and each of its pulses has the limit for its own clocks. The limits of the pulses that are on together never add up to more than the supply, and a simulated line never draws more than that limit.
@@ -67,26 +69,31 @@ The numbers are those of the rules in NOTES.md. The proofs cover the master one 
 
 **6. Faults are reported, and healthy lines aren't.**
 - Proved: a reading within half a coil's current of a full line, an empty one or one with clocks missing is diagnosed as that, and one at the driver's limit as a short. Each whole pulse is judged by its own line's reading. A fault that it shows is logged under that line if it's new or changed, and it logs no other.
-- Tested: on every line, the reports are exactly the faults that met a whole pulse, for generated mixes and for a fault in each millisecond of a beat. One that meets only a cut pulse isn't reported.
+- Tested: on every line, the reports are exactly the faults that met a whole pulse, for generated mixes and for a fault in each millisecond of a beat.
+- Not reported: a fault that meets no whole pulse. A waiting line gets no pulses, so it can be faulty for hours and stay off the list, even if a visit finds the fault.
 
 **7. No dial is dropped for a `#` in its name.**
 - Tested: a line of generated names has every dial that comes before its comment, or is refused. A `#` in or just after any word of each kind of statement is refused.
+- Not covered: a name that starts with `#`. That begins a comment, so `line up 12mA platform #1 #2` has one dial.
 
 **8. The inspection list is exact.**
-- Proved: each whole pulse is tallied under its own line, as what its own current showed, and nothing else is tallied. A line's findings are exactly the faults in the pulses that were tallied for it since it was last signed off, each with its number of unbroken series and the time of its first pulse. Nothing in the log changes them, and signing off one line changes nothing else on the list. The memory is among the findings just when the log has said that it's worn out since it last said that it was replaced, with the first time that it did.
-- Tested: the printed list matches a model's, for generated mixes of outages, faults, visits and replacements on three lines, with and without a memory that wears out, and for every three minutes of faults with outages and cut pulses between them. It's also checked for any one or two of twelve lines, and for each number of twelve clocks missing.
+- Proved: the master reports what each whole pulse's current showed, under that pulse's line. A line's findings are exactly the faults reported since it was last signed off, each with its count and first time. Signing off one line changes nothing else on the list.
+- Proved: the memory is listed from when the log first says that it's worn out until the log says that it's replaced.
+- Tested: the master logs a memory that wears out. The printed list matches a model's, for generated mixes of outages, faults, visits and replacements on three lines, with and without a memory that wears out, and for every three minutes of faults with outages and cut pulses between them. It's also checked for any one or two of twelve lines, and for each number of twelve clocks missing.
 
 **9. The exit code is 1 exactly when something is on the list.**
-- Proved: a run that finishes exits with 1 if the log said that the memory fitted last is worn out, or a pulse that was tallied for any line since it was signed off showed a fault, and otherwise with 0.
+- Proved: a run that finishes exits with 1 if the memory or any line has a finding, as in rule 8, and otherwise with 0.
 - Tested: the exit code agrees with the printed list, in each test of rule 8.
+- Not proved: that the output was written. If it can't be, a run with findings still exits with 1 and gives no warning, where it should exit with 101. That's a bug, which REVIEWS.md describes.
 
 **10. A dial that's out of step keeps its line listed.**
-- Proved: a pulse leaves a dial that's in step behind its line only if that dial is unplugged, the pulse is whole, and its current reads as clocks missing. This takes it that a whole pulse is long enough to move the clock. Only a visit takes a line off the list, and only with every dial at the line's position. A visit signs off its own line, just if it finds no fault.
-- Tested: finding whether the line has a fault at that moment. Under generated mishaps and visits, a dial that ends up wrong was unplugged during or after its line's last visit, and a whole pulse has shown a missing clock since the line was last signed off.
+- Proved, one pulse at a time: a dial that's in step falls behind only if it's unplugged during a whole pulse, whose current then reads as clocks missing. This assumes that a whole pulse is long enough to move a clock.
+- Proved: only a visit takes a line off the list. It does so exactly when it finds no fault, and only with every dial set as in rule 11.
+- Tested: under generated mishaps and visits, a dial that ends up wrong was unplugged during or after its line's last visit, and a whole pulse has shown a missing clock since the line was last signed off.
 
 **11. No dial gains or loses a step after a signing off.**
-- Proved: a line's position moves just with a pulse of the next polarity that isn't cut, and reads as neither a short nor an open line. A visit sets each plugged-in dial to that position, ready for the next polarity, and moves no other. Rule 10's first claim then covers each later pulse.
-- Tested: that position is the master's, so the dials end up right. Visits come at the times and in the order that a model gives, and change nothing else in the log, for generated mixes and for visits in each millisecond of a beat.
+- Proved: a visit sets each plugged-in dial to the position of its line's last pulse that got through, and moves no other dial. A pulse gets through if it's whole, and reads as neither a short nor an open line. The dial is left ready for the next pulse, and from then on falls behind only as in rule 10.
+- Tested: the master goes on from that same position, so the dials end up right. Visits come at the times and in the order that a model gives, and change nothing else in the log, for generated mixes and for visits in each millisecond of a beat.
 
 **12. Replacing the memory never loses the hands.**
 - Proved: before a memory is taken out, the positions that a restart would find in it are put in the master's settings, with no writes. A new memory is blank, and a restart with a blank memory finds the positions in the settings. These aren't joined into one claim, so it's only tested that the next restart is given those settings.
@@ -97,6 +104,6 @@ The numbers are those of the rules in NOTES.md. The proofs cover the master one 
 - Tested: that the dials themselves keep to the pace, with repeats and tries, under generated mishaps and visits, and when a cut step is repeated in the next minute. With slow saves, the pulses do.
 - Counted once: a cut pulse's step that a lineman undoes, and the repeat makes again. See the open question in NOTES.md.
 
-Only tested: reading scenarios, telling the master the memory's size and where the hands were installed, the simulated station's timing and readings, passing each pulse on to its line's clocks, printing the paces, the log and the inspection list, passing the master's notes and tallies to the report, and which stations are refused.
+Only tested: reading scenarios, telling the master the memory's size and where the hands were installed, the simulated station's timing and readings, working out whether an outage, a fault or an unplugging covers a given moment, passing each pulse on to its line's clocks, printing the paces, the log and the inspection list, passing the master's log entries and readings on to the inspection list, and which stations are refused.
 
 Ten years of 8 lines and 40 dials, with 100,000 outages, take about 4 seconds. The master wakes in every beat while a line hurries, so ten years in which 8 lines spend half of the time hurrying at a pace of 2 take about 20.
