@@ -794,6 +794,202 @@ test "a visit in the middle of a hurry waits for the pulse to end" with scenario
   })
 }
 
+test "a waiting line that a visit finds faulty is listed" with scenarios {
+  input = """
+    run 2027-01-08 06:00 for 3h
+    supply 100mA
+    line up 12mA a
+    pace up 2
+    hands up 10:00
+    short up 2027-01-08 06:10 for 9d
+    visit up 2027-01-08 07:00
+    """
+
+  stdout = """
+    The lines are pulsed in 1 group, and can hurry at 60 steps a minute.
+    up is limited to 2 steps a minute.
+
+    2027-01-08 06:00:00.000  power on
+    2027-01-08 06:00:00.000  up: repeating the + pulse for 10:00
+    2027-01-08 06:00:01.000  up: shows 10:00, 240 min fast; waiting until 10:00
+    2027-01-08 07:00:00.000  up: visited; still faulty
+
+    Dials at 2027-01-08 09:00:00.000:
+      up  a  10:00  60 min fast
+
+    Supply: 12 mA at most, of 100 mA.
+    Memory: 0 of 100,000 writes used on the most worn byte.
+
+    To inspect:
+      up: a
+        found faulty by a visit at 2027-01-08 07:00:00.000
+
+    """
+
+  with_tool(() => {
+    expect run_command("", input: input) == CommandResult { exit_code: 1, stdout }
+  })
+}
+
+test "a line is listed with the first visit to find it faulty since it was signed off"
+    with scenarios {
+  input = """
+    run 2027-01-08 06:00 for 1h
+    supply 100mA
+    line up 12mA north south
+    line down 12mA east
+    line yard 12mA gate
+    short down 2027-01-08 06:01:30 for 1m
+    outage 2027-01-08 06:10:30 for 2h
+    open up 2027-01-08 06:15 for 10m
+    visit up 2027-01-08 06:20
+    visit up 2027-01-08 06:25
+    unplug up south 2027-01-08 06:30 for 1d
+    visit up 2027-01-08 06:50
+    visit up 2027-01-08 06:40
+    open down 2027-01-08 06:15 for 1d
+    visit down 2027-01-08 06:20
+    short yard 2027-01-08 06:15 for 10m
+    visit yard 2027-01-08 06:20
+    """
+
+  stdout = """
+    The lines are pulsed in 1 group, and can hurry at 60 steps a minute.
+
+    2027-01-08 06:00:00.000  power on
+    2027-01-08 06:00:00.000  up: repeating the + pulse for 6:00
+    2027-01-08 06:00:00.000  down: repeating the + pulse for 6:00
+    2027-01-08 06:00:00.000  yard: repeating the + pulse for 6:00
+    2027-01-08 06:00:00.500  up: right at 6:00
+    2027-01-08 06:00:00.500  down: right at 6:00
+    2027-01-08 06:00:00.500  yard: right at 6:00
+    2027-01-08 06:02:00.544  down: FAULT: short circuit (24 mA); trying again each minute
+    2027-01-08 06:03:00.544  down: current is normal again
+    2027-01-08 06:03:01.000  down: shows 6:02, 1 min slow; hurrying until 06:03
+    2027-01-08 06:03:01.544  down: right at 6:03
+    2027-01-08 06:10:30.000  POWER FAILED
+    2027-01-08 06:20:00.000  up: visited; still faulty
+    2027-01-08 06:20:00.000  down: visited; still faulty
+    2027-01-08 06:20:00.000  yard: visited; still faulty
+    2027-01-08 06:25:00.000  up: visited; signed off
+    2027-01-08 06:40:00.000  up: visited; still faulty
+    2027-01-08 06:50:00.000  up: visited; still faulty
+
+    Dials at 2027-01-08 07:00:00.000:
+      up    north  6:10  50 min slow
+      up    south  6:10  50 min slow
+      down  east   6:10  50 min slow
+      yard  gate   6:10  50 min slow
+
+    Supply: 60 mA at most, of 100 mA.
+    Memory: 1 of 100,000 writes used on the most worn byte.
+
+    To inspect:
+      up: north, south
+        found faulty by a visit at 2027-01-08 06:40:00.000
+      down: east
+        short circuit at 2027-01-08 06:02:00.544
+      yard: gate
+        found faulty by a visit at 2027-01-08 06:20:00.000
+
+    """
+
+  with_tool(() => {
+    expect run_command("", input: input) == CommandResult { exit_code: 1, stdout }
+  })
+}
+
+test "a visit's finding outlasts the fault, and gives way to a pulse's" with scenarios {
+  input = """
+    run 2027-01-08 06:00 for 10m
+    supply 100mA
+    line up 12mA north south
+    line down 12mA east
+    short up 2027-01-08 06:02:00.540 for 20s
+    visit up 2027-01-08 06:02:00.200
+    open down 2027-01-08 06:03:10 for 1m
+    visit down 2027-01-08 06:03:20
+    replace memory 2027-01-08 06:07:10 for 10s
+    """
+
+  stdout = """
+    The lines are pulsed in 1 group, and can hurry at 60 steps a minute.
+
+    2027-01-08 06:00:00.000  power on
+    2027-01-08 06:00:00.000  up: repeating the + pulse for 6:00
+    2027-01-08 06:00:00.000  down: repeating the + pulse for 6:00
+    2027-01-08 06:00:00.500  up: right at 6:00
+    2027-01-08 06:00:00.500  down: right at 6:00
+    2027-01-08 06:02:00.540  up: visited; still faulty
+    2027-01-08 06:03:20.000  down: visited; still faulty
+    2027-01-08 06:04:00.540  down: FAULT: no clock answers (0 mA); trying again each minute
+    2027-01-08 06:05:00.540  down: current is normal again
+    2027-01-08 06:05:01.000  down: shows 6:04, 1 min slow; hurrying until 06:05
+    2027-01-08 06:05:01.540  down: right at 6:05
+    2027-01-08 06:07:10.000  POWER FAILED
+    2027-01-08 06:07:20.000  memory replaced (1 of 100,000 writes used)
+    2027-01-08 06:07:20.000  power on
+    2027-01-08 06:07:20.000  up: repeating the - pulse for 6:07
+    2027-01-08 06:07:20.000  down: repeating the - pulse for 6:07
+    2027-01-08 06:07:20.500  up: right at 6:07
+    2027-01-08 06:07:20.500  down: right at 6:07
+
+    Dials at 2027-01-08 06:10:00.000:
+      up    north  6:10  right
+      up    south  6:10  right
+      down  east   6:10  right
+
+    Supply: 36 mA at most, of 100 mA.
+    Memory: 1 of 100,000 writes used on the most worn byte.
+
+    To inspect:
+      up: north, south
+        found faulty by a visit at 2027-01-08 06:02:00.540
+      down: east
+        no clock answers at 2027-01-08 06:04:00.540
+
+    """
+
+  with_tool(() => {
+    expect run_command("", input: input) == CommandResult { exit_code: 1, stdout }
+  })
+}
+
+test "signing off clears what an earlier visit found" with scenarios {
+  input = """
+    run 2027-01-08 06:00 for 5m
+    supply 100mA
+    line up 12mA north south
+    unplug up south 2027-01-08 06:02:10 for 20s
+    visit up 2027-01-08 06:02:20
+    visit up 2027-01-08 06:02:30
+    """
+
+  stdout = """
+    The lines are pulsed in 1 group, and can hurry at 60 steps a minute.
+
+    2027-01-08 06:00:00.000  power on
+    2027-01-08 06:00:00.000  up: repeating the + pulse for 6:00
+    2027-01-08 06:00:00.500  up: right at 6:00
+    2027-01-08 06:02:20.000  up: visited; still faulty
+    2027-01-08 06:02:30.000  up: visited; signed off
+
+    Dials at 2027-01-08 06:05:00.000:
+      up  north  6:05  right
+      up  south  6:05  right
+
+    Supply: 24 mA at most, of 100 mA.
+    Memory: 1 of 100,000 writes used on the most worn byte.
+
+    Nothing needs inspection.
+
+    """
+
+  with_tool(() => {
+    expect run_command("", input: input) == CommandResult { stdout }
+  })
+}
+
 test "a worn memory that's replaced leaves the list, and the clocks go again" with scenarios {
   input = """
     run 2027-01-08 06:00 for 14m
