@@ -464,7 +464,12 @@ fn moment_text(moment: Moment) -> Text {
 
 // Works out a line's part of the inspection list from the mishaps, and not from what the master
 // saw.
-fn expected_entries(mishaps: [Mishap], track: Track, pulses: [Moment]) -> Text {
+fn expected_entries(
+  mishaps: [Mishap],
+  track: Track,
+  pulses: [Moment],
+  found_faulty: Moment?,
+) -> Text {
   series = pulses.chunks_by(pulse => spoiler(mishaps, track, pulse)).map(chunk => chunk[0])
   var entries = ""
   for shown, starts in series.group_by(pulse => spoiler(mishaps, track, pulse)) {
@@ -479,7 +484,11 @@ fn expected_entries(mishaps: [Mishap], track: Track, pulses: [Moment]) -> Text {
     entries.add("    {name}{times} at {moment_text(starts[0] + 500ms)}\n")
   }
 
-  if entries.is_empty() { return "" }
+  if entries.is_empty() {
+    visit = found_faulty else return ""
+    entries.add("    found faulty by a visit at {moment_text(visit)}\n")
+  }
+
   "  {track.name}: {track.dials.char_list().map(name => "{name}").join(", ")}\n{entries}"
 }
 
@@ -490,9 +499,13 @@ fn expect_list(input: Str, list: Str) {
     == if list.is_empty() { (0, "Nothing needs inspection.\n") } else { (1, "To inspect:\n{list}") }
 }
 
-fn expect_exact_list(mishaps: [Mishap], statements: Str = "", calls: [Call] = []) {
+fn ten_minutes(mishaps: [Mishap], statements: Str, calls: [Call]) -> Text {
   troubles = script(mishaps, calls)
-  input = "run @ 06:00 for 10m\n{lines}\n{statements}\n{troubles}".replace("@", "1970-01-01")
+  "run @ 06:00 for 10m\n{lines}\n{statements}\n{troubles}".replace("@", "1970-01-01")
+}
+
+fn expect_exact_list(mishaps: [Mishap], statements: Str = "", calls: [Call] = []) {
+  input = ten_minutes(mishaps, statements, calls)
   given = scenario.parse(input)
   var log = Log {}
   _ = with Logbook = edit log { simulation.run(given, simulation.install(given)) }
@@ -504,10 +517,15 @@ fn expect_exact_list(mishaps: [Mishap], statements: Str = "", calls: [Call] = []
     list.add("  the memory, and then every dial\n    worn out at {moment_text(moment)}\n")
   }
 
+  visits = expected_visits(mishaps, calls, log)
   for track in Track.all {
-    since = last_sign_off(expected_visits(mishaps, calls, log), track)
+    since = last_sign_off(visits, track)
     counted = log.pulses(track).filter(pulse => not pulse.is_cut and pulse.end > since)
-    list.add(expected_entries(mishaps, track, counted.map(pulse => pulse.start)))
+    found = visits.first_where(visit => {
+      visit.track == track and not visit.is_signed_off and visit.time >= since
+    })
+
+    list.add(expected_entries(mishaps, track, counted.map(pulse => pulse.start), found?.time))
   }
 
   expect_list(input, list)
@@ -524,6 +542,47 @@ test "after any visits, the list has just what each line has shown since it was 
   calls: Calls,
 ) with scenarios {
   with_tool(() => expect_exact_list(mishaps, calls: calls))
+}
+
+// These are the ways for a line to get no pulses, so that only the lineman can find its fault.
+table Lull        | statements: Str {
+  waiting         | "hands up 6:20\npace up 2\nhands down 6:03\nhands hall 6:06"
+  dark            | "outage @ 06:00:02 for 3m"
+  dark_throughout | "outage @ 05:00 for 2h"
+  worn_out        | "memory 22 bytes 1 writes"
+}
+
+test "the list is exact when lines get no pulses between their visits" (
+  mishaps: Mishaps,
+  calls: Calls,
+  lull: Lull,
+) with scenarios {
+  with_tool(() => expect_exact_list(mishaps, lull.statements, calls))
+}
+
+test "a line whose last visit found it faulty is listed, and one that never had a fault isn't" (
+  mishaps: Mishaps,
+  calls: Calls,
+  lull: Lull?,
+) with scenarios {
+  with_tool(() => {
+    result = run_command("", input: ten_minutes(mishaps, lull?.statements else "", calls))
+    expect result.stderr == ""
+    (log, list) = result.stdout.cut_text("To inspect:")
+    for track in Track.all {
+      is_listed = (list else "").contains("\n  {track.name}: ")
+      last_visit = log.lines().last_where(entry => entry.contains("  {track.name}: visited; "))
+      if last_visit is some(entry) and entry.ends_with("still faulty") {
+        expect is_listed and result.exit_code == 1
+      }
+
+      had_fault = mishaps.any(mishap => {
+        mishap.harm is :short(on) | :open(on) | :unplug(on, _) and on == track
+      })
+
+      if not had_fault { expect not is_listed }
+    }
+  })
 }
 
 test "a fault that returns just after a visit is listed afresh" with scenarios {
