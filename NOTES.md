@@ -9,14 +9,15 @@
 3. The pulses that are on together never draw more than the supply's limit, even into a short.
 4. A power cut, even in the middle of a save, never makes the master forget where the hands are.
 5. No part of the memory wears out long before the rest, even if saves are cut again and again. Rule 4 comes first, so the slot that holds the newest record takes no wear until another save finishes. The one exception is a series of cuts that leave no trace, which wears one slot. The cost is that one slot.
-6. A short, a broken wire or a missing clock that spoils a whole pulse is reported, and a healthy line never is. A pulse that's cut off by an outage gives no reading and is repeated, so a fault that meets only that pulse isn't reported.
+6. A short, a broken wire or a missing clock that spoils a whole pulse is reported, and a healthy line never is. A pulse that's cut off by an outage gives no reading and is repeated, so a fault that meets only that pulse isn't reported, unless a visit finds it.
 7. No dial is dropped from a scenario because its name has a `#`.
-8. The inspection list has exactly what's outstanding. On every line, that's the faults that whole pulses showed since it was last signed off, each with its true count and first time since then. The memory is on it just if the one fitted last has worn out, with the first time that it did.
+8. The inspection list has exactly what's outstanding. On every line, that's the faults that whole pulses showed since it was last signed off, each with its true count and first time since then. If there are none, it's the first visit since then that found the line faulty, if any did. The memory is on it just if the one fitted last has worn out, with the first time that it did.
 9. A run exits with 1 exactly when the list has a line or the memory on it.
 10. A dial that has fallen out of step with its line keeps that line on the inspection list until a visit has set it.
 11. Once its line is signed off, no dial gains or loses a step until one is next unplugged, whenever the visit came.
 12. Replacing the memory never loses where the hands are.
 13. No dial takes more steps in one minute's beats than its line's pace. What a lineman moves by hand isn't a step, and a step that he undoes counts once, though the repeat makes it again.
+14. A line whose last visit found it faulty is on the inspection list, and a line that never had a fault isn't.
 
 ## Other rules
 - The master has a battery clock that's always right. Times have no zone and no summer time.
@@ -30,7 +31,7 @@
 - Records have no checksum, so a byte that decayed could set a line wrong unnoticed. A simulated one never does.
 - A save that has to pass over many worn slots can overrun its beat. A hurrying line then loses that beat, and the log gives a new time if it will be right in a later minute.
 - The last pulse is repeated at every power-on, including the first, in a beat of its own. Plans are made in the next beat.
-- A fault during any part of a pulse counts for the whole pulse. One that meets no pulse goes unnoticed, and does no harm. If several meet one pulse, a break hides a short, and either hides a missing clock.
+- A fault during any part of a pulse counts for the whole pulse. One that meets no pulse does no harm, and goes unnoticed unless a visit finds it. If several meet one pulse, a break hides a short, and either hides a missing clock.
 - A fault is logged when it appears or changes, and again after an outage. It stays on the inspection list until its line is signed off, even if it clears. Each number of missing clocks is a fault of its own, and a fault's time is when its pulse ended.
 - A line goes on when only some of its clocks answer. The current shows how many are missing but not which, so the whole line is listed for inspection.
 - A line whose clocks are all unplugged reads as open, so it's held and loses nothing.
@@ -52,6 +53,7 @@
 - A visit takes no time and needs no power. It repairs no fault, and changes no pulse and nothing that the master logs.
 - The lineman sets each plugged-in dial to the position of the line's last pulse that got through: one that wasn't cut, and read as neither a short nor an open line. Before any, that's the line's starting hands. This may set a dial back. Each dial that he moves is logged, in the order declared.
 - If the line is shorted, broken or has a dial unplugged at that moment, it's still faulty and its findings stay. Otherwise it's signed off. A fault that ends at that very moment is over, and one that begins then has begun.
+- A line that's found still faulty is listed, in its usual place, until it's signed off, even if the fault clears. Its row is `found faulty by a visit at` the logged time of the first such visit since it was last signed off, with no count. The row is left out if a whole pulse has shown a fault since that signing off, before the visit or after.
 - After a signing off, faults are counted and timed afresh, even if no healthy pulse came between. The master knows nothing of the visit, so such a fault can be listed without being logged again.
 - If a pulse is on the line, even one that starts at that very moment, the visit happens when the pulse ends or is cut, and is logged and judged then. It waits again if the line's next pulse starts just then.
 - A visit comes after all else at its moment. Visits at one moment go in the order that their lines were declared.

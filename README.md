@@ -25,7 +25,7 @@ A `#` starts a comment at the start of a line or after white space. Any other `#
 | `short up 2027-01-08 11:00 for 25m` | A short across the line |
 | `open up 2027-01-08 12:00 for 90s` | A broken wire |
 | `unplug up north 2027-01-08 14:00 for 7d` | One clock is off the line |
-| `visit up 2027-01-15 15:00` | A lineman sets the line's dials, and signs it off if it has no fault then |
+| `visit up 2027-01-15 15:00` | A lineman sets the line's dials, and signs it off if it has no fault then. If it has one, the line is listed for inspection |
 | `replace memory 2027-01-16 02:00 for 10m` | An outage, at the end of which a blank memory goes in |
 
 NOTES.md has the exact rules for paces, visits and replacements.
@@ -34,7 +34,7 @@ NOTES.md has the exact rules for paces, visits and replacements.
 - **Beats.** The lines are packed into groups that the supply can drive at once, though not always the fewest. A beat has time for one save and a 500 ms pulse for each group, and a hurrying line steps once in each. One with a pace steps in only that many of a minute's beats, spread evenly from the first. There are at most 60 beats in a minute, and a station that can't fit 2 is refused.
 - **Cuts.** A position is saved before its pulse is sent, and its polarity follows from whether the minute is even. After an outage the master repeats that pulse, which moves only the clocks that missed it.
 - **Current.** A line's driver is limited to one coil more than the line should draw, and that much of the supply is set aside for it. A short or an open line is held and tried each minute, and then catches up. A line that has lost only some clocks goes on.
-- **Inspection.** A fault counts once for each unbroken series of its line's whole pulses that show it. A whole pulse that's healthy, or shows a different fault, ends the series, and an outage or a cut pulse doesn't. So a fault that clears and returns in the dark counts once. The log still repeats a fault after each outage. Signing off takes a line's findings off the list, and replacing the memory takes that off, so the list and the exit code cover only what's outstanding.
+- **Inspection.** A fault counts once for each unbroken series of its line's whole pulses that show it. A whole pulse that's healthy, or shows a different fault, ends the series, and an outage or a cut pulse doesn't. So a fault that clears and returns in the dark counts once. The log still repeats a fault after each outage. A visit that finds a fault lists its line too, and has a row of its own if no pulse has shown one. Signing off takes a line's findings off the list, and replacing the memory takes that off, so the list and the exit code cover only what's outstanding.
 - **Memory.** Records of ten bits a line go around a ring of slots. Each byte is read back, and a worn slot is passed over. If a restart finds a slot half written, the clock picks where the ring goes on, so that cut saves don't all wear the same slot. While a new memory has no record, the master uses the positions that were carried over to its settings.
 
 The master is src/master.stet and what it imports, and reaches its devices through src/hardware.stet. src/station.stet simulates them, and the lineman.
@@ -70,7 +70,7 @@ The proofs cover the master one start, beat or save at a time. That a whole run 
 **6. Faults are reported, and healthy lines aren't.**
 - Proved: a reading within half a coil's current of a full line, an empty one or one with clocks missing is diagnosed as that, and one at the driver's limit as a short. Each whole pulse is judged by its own line's reading. A fault that it shows is logged under that line if it's new or changed, and it logs no other.
 - Tested: on every line, the reports are exactly the faults that met a whole pulse, for generated mixes and for a fault in each millisecond of a beat.
-- Not reported: a fault that meets no whole pulse. A waiting line gets no pulses, so it can be faulty for hours and stay off the list, even if a visit finds the fault.
+- Not reported: a fault that meets no whole pulse and no visit. A waiting line gets no pulses, so it can be faulty for hours and stay off the list.
 
 **7. No dial is dropped for a `#` in its name.**
 - Tested: a line of generated names has every dial that comes before its comment, or is refused. A `#` in or just after any word of each kind of statement is refused.
@@ -78,11 +78,12 @@ The proofs cover the master one start, beat or save at a time. That a whole run 
 
 **8. The inspection list is exact.**
 - Proved: the master reports what each whole pulse's current showed, under that pulse's line. A line's findings are exactly the faults reported since it was last signed off, each with its count and first time. Signing off one line changes nothing else on the list.
+- Proved: a line keeps the time of the first visit that found it faulty since it was last signed off.
 - Proved: the memory is listed from when the log first says that it's worn out until the log says that it's replaced.
-- Tested: the master logs a memory that wears out. The printed list matches a model's, for generated mixes of outages, faults, visits and replacements on three lines, with and without a memory that wears out, and for every three minutes of faults with outages and cut pulses between them. It's also checked for any one or two of twelve lines, and for each number of twelve clocks missing.
+- Tested: the master logs a memory that wears out. The printed list matches a model's, for generated mixes of outages, faults, visits and replacements on three lines, with and without a memory that wears out, on lines that are waiting or in the dark, and for every three minutes of faults with outages and cut pulses between them. It's also checked for any one or two of twelve lines, and for each number of twelve clocks missing.
 
 **9. The exit code is 1 exactly when something is on the list.**
-- Proved: a run that finishes exits with 1 if the memory or any line has a finding, as in rule 8, and otherwise with 0.
+- Proved: a run that finishes exits with 1 if the memory or any line has a finding, from a pulse or a visit as in rule 8, and otherwise with 0.
 - Tested: the exit code agrees with the printed list, in each test of rule 8.
 - Not proved: that the output was written. If it can't be, a run with findings still exits with 1 and gives no warning, where it should exit with 101. That's a bug, which REVIEWS.md describes.
 
@@ -104,6 +105,10 @@ The proofs cover the master one start, beat or save at a time. That a whole run 
 - Tested: that the dials themselves keep to the pace, with repeats and tries, under generated mishaps and visits, and when a cut step is repeated in the next minute. With slow saves, the pulses do.
 - Counted once: a cut pulse's step that a lineman undoes, and the repeat makes again. See the open question in NOTES.md.
 
-Only tested: reading scenarios, telling the master the memory's size and where the hands were installed, the simulated station's timing and readings, working out whether an outage, a fault or an unplugging covers a given moment, passing each pulse on to its line's clocks, printing the paces, the log and the inspection list, passing the master's log entries and readings on to the inspection list, and which stations are refused.
+**14. A line that the lineman finds faulty is listed, and one that never had a fault isn't.**
+- Proved: a visit marks its own line as faulty exactly when it finds a fault, and nothing else marks a line. The mark stays through any pulses and log entries until that line is signed off, and while it's there the run needs inspection.
+- Tested: the printed list has every line whose last logged visit says `still faulty`, and no line that was given no fault, under generated mishaps and visits.
+
+Only tested: reading scenarios, telling the master the memory's size and where the hands were installed, the simulated station's timing and readings, working out whether an outage, a fault or an unplugging covers a given moment, passing each pulse on to its line's clocks, printing the paces, the log and the inspection list, passing the master's log entries and readings, and the lineman's findings, on to the inspection list, and which stations are refused.
 
 Ten years of 8 lines and 40 dials, with 100,000 outages, take about 4 seconds. The master wakes in every beat while a line hurries, so ten years in which 8 lines spend half of the time hurrying at a pace of 2 take about 20.

@@ -30,6 +30,9 @@ pub port Logbook {
   // outage makes the master forget a fault, so it's noted again if it lasts, and not if it clears.
   tally(time: Moment, line: Size, shown: Fault?)
 
+  // Puts a line on the inspection list because a visit found it faulty, which no pulse may show.
+  mark_faulty(time: Moment, line: Size)
+
   // Takes a line off the inspection list, and starts its tally afresh.
   sign_off(line: Size)
 }

@@ -22,8 +22,9 @@ claim never uses Wires.send except [master.Master.pulse_group]
 claim never uses line.Line.finish_pulse except [master.Master.pulse_group]
 claim never uses line.Line.begin_beat except [master.Master.save_steps]
 
-// A fault only gets on the inspection list by way of a whole pulse's current.
+// A line only gets on the inspection list by way of a whole pulse's current, or of a visit.
 claim never uses Logbook.tally except [line.Line.finish_pulse]
+claim never uses Logbook.mark_faulty except [station.Station.make_visit]
 
 // It only comes off by way of a visit, whose claims say that the dials have been set.
 claim never uses Logbook.sign_off except [station.Station.make_visit]

@@ -17,6 +17,7 @@ pub data Log { entries: List<(Moment, Event)> = [] }
 pub Log is Logbook {
   fn note(edit self, time: Moment, event: Event) { @entries.push((time, event)) }
   fn tally(self, _time: Moment, _line: Size, _shown: Fault?) {}
+  fn mark_faulty(self, _time: Moment, _line: Size) {}
   fn sign_off(self, _line: Size) {}
 }
 

@@ -17,6 +17,7 @@ type LineReport {
   findings: Map<Fault, Finding> = Map(),
   last_shown: Fault? = none,  // unlike the master's own, this outlasts an outage
   pulses: ProofOnly<List<WholePulse>> = proof_only([]),  // since it was last signed off
+  found_faulty: Moment? = none,  // the first visit since then that found a fault
 }
   claim @last_shown == @pulses.last()?.shown
 
@@ -40,6 +41,7 @@ pub type Report { lines: List<LineReport>, shows_pulses: Bool, memory_wore_out: 
 
 pub fn Report.new(wires: [Wire], shows_pulses: Bool) -> Report {
   claim result.lines.size == wires.size and result.lines.all(line => line.pulses.is_empty())
+  claim result.lines.all(line => line.found_faulty is none)
   claim result.memory_wore_out is none
 
   lines =
@@ -80,6 +82,9 @@ pub Report is Logbook {
         }
     }
 
+    // Not even a healthy pulse undoes what a visit found.
+    claim every at, line in old @lines { @lines[at].found_faulty == line.found_faulty }
+
     edit line = @lines[index]
     line.pulses = proof_only(line.pulses + [WholePulse { ended: moment, shown }])
     if shown == line.last_shown { return }
@@ -89,17 +94,37 @@ pub Report is Logbook {
     }
   }
 
-  fn sign_off(edit self, index: Size) {
-    // The line's pulses so far no longer count, and the rest of the list stays.
+  fn mark_faulty(edit self, moment: Moment, index: Size) {
+    // The line is listed with the first such visit's time, and the rest of the list stays.
     claim @lines.size == old @lines.size and @memory_wore_out == old @memory_wore_out
     claim every at, line in old @lines {
-      if at == index { @lines[at].pulses.is_empty() } else { identical(@lines[at], line) }
+      if at == index and line.found_faulty is none {
+        @lines[at].found_faulty == moment and @lines[at].pulses == line.pulses
+      } else {
+        identical(@lines[at], line)
+      }
+    }
+
+    edit line = @lines[index]
+    line.found_faulty = line.found_faulty else moment
+  }
+
+  fn sign_off(edit self, index: Size) {
+    // The line's pulses and visits so far no longer count, and the rest of the list stays.
+    claim @lines.size == old @lines.size and @memory_wore_out == old @memory_wore_out
+    claim every at, line in old @lines {
+      if at == index {
+        @lines[at].pulses.is_empty() and @lines[at].found_faulty is none
+      } else {
+        identical(@lines[at], line)
+      }
     }
 
     edit line = @lines[index]
     line.pulses = proof_only([])
     line.last_shown = none
     line.findings.clear()
+    line.found_faulty = none
   }
 }
 
@@ -144,14 +169,17 @@ fn LineReport.fault_text(self, fault: Fault) -> Text {
   }
 }
 
+fn LineReport.is_listed(self) -> Bool { not @findings.is_empty() or @found_faulty is not none }
+
 pub fn Report.needs_inspection(self) -> Bool {
-  // A worn memory is enough, and so is one spoiled pulse on any line since it was signed off.
-  // Nothing else is.
+  // A worn memory is enough, and so is one spoiled pulse, or one visit that found a fault, on any
+  // line since it was signed off. Nothing else is.
   claim result
     == (@memory_wore_out is not none
-      or @lines.any(line => line.pulses.any(pulse => pulse.shown is not none)))
+      or @lines.any(line => line.pulses.any(pulse => pulse.shown is not none))
+      or @lines.any(line => line.found_faulty is not none))
 
-  @memory_wore_out is not none or @lines.any(line => not line.findings.is_empty())
+  @memory_wore_out is not none or @lines.any(line => line.is_listed())
 }
 
 pub fn Report.summary(self, station: Station) -> Text {
@@ -179,7 +207,8 @@ fn dial_table(station: Station) -> Text {
   unicode.format_table(rows, [:left, :left, :right])
 }
 
-// This has only what the master found. A current can't tell one dial on a line from another.
+// This has only what the master and the lineman found. A current can't tell one dial on a line from
+// another.
 fn Report.inspection_list(self) -> Text {
   if not @needs_inspection() { return "Nothing needs inspection." }
 
@@ -189,11 +218,15 @@ fn Report.inspection_list(self) -> Text {
   }
 
   for line in @lines {
-    if line.findings.is_empty() { continue }
+    if not line.is_listed() { continue }
     list.add("\n  {line.name}: {line.dials.join(", ")}")
     for fault, finding in line.findings {
       when = if finding.times == 1 { "at" } else { "{finding.times} times, first at" }
       list.add("\n    {line.fault_text(fault)} {when} {timestamp(finding.first_seen)}")
+    }
+
+    if line.findings.is_empty() and line.found_faulty is some(moment) {
+      list.add("\n    found faulty by a visit at {timestamp(moment)}")
     }
   }
 

@@ -76,6 +76,10 @@ fn Station.make_visit(edit self, visit: Visit) {
     @wires[visit.line].clocks.all(clock => clock.hands == (old @wires)[visit.line].position)
   }
 
+  // It's marked faulty just if it has a fault then, with the time of the visit.
+  claim Logbook.mark_faulty called == (old @wires)[visit.line].is_faulty(visit.time)
+  claim before Logbook.mark_faulty(time, line) { time == visit.time and line == visit.line }
+
   edit wire = @wires[visit.line]
   for moved in wire.set_dials(visit.time) {
     Logbook.note(visit.time, :line(visit.line, :dial_set(moved)))
@@ -83,6 +87,7 @@ fn Station.make_visit(edit self, visit: Visit) {
 
   if wire.is_faulty(visit.time) {
     Logbook.note(visit.time, :line(visit.line, :still_faulty))
+    Logbook.mark_faulty(visit.time, visit.line)
   } else {
     Logbook.note(visit.time, :line(visit.line, :signed_off))
     Logbook.sign_off(visit.line)
