@@ -105,6 +105,10 @@ fn main() -> u8 {
     result == if is_needed { 1 } else { 0 }
   }
 
+  // A run exits with 0 or 1 only once all that it printed is known to have been written.
+  claim if result <= 1 { after run(_) returned _ { last Stdout.flush returned :done } }
+  claim after Stdout.flush() returned _ { Console.print never called }
+
   options = cli.read<Options>("pulse-master") catch e { return cli.report(e) }
   needs_inspection = run(options) catch e {
     return io.report(2, "pulse-master: {system.unquoted_line(e.message)}")
