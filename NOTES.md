@@ -12,12 +12,13 @@
 6. A short, a broken wire or a missing clock that spoils a whole pulse is reported, and a healthy line never is. A pulse that's cut off by an outage gives no reading and is repeated, so a fault that meets only that pulse isn't reported, unless a visit finds it.
 7. No dial is dropped from a scenario because its name has a `#`.
 8. The inspection list has exactly what's outstanding. On every line, that's the faults that whole pulses showed since it was last signed off, each with its true count and first time since then. If there are none, it's the first visit since then that found the line faulty, if any did. The memory is on it just if the one fitted last has worn out, with the first time that it did.
-9. A run exits with 1 exactly when the list has a line or the memory on it.
+9. A run whose output was written exits with 1 exactly when the list has a line or the memory on it.
 10. A dial that has fallen out of step with its line keeps that line on the inspection list until a visit has set it.
 11. Once its line is signed off, no dial gains or loses a step until one is next unplugged, whenever the visit came.
 12. Replacing the memory never loses where the hands are.
 13. No dial takes more steps in one minute's beats than its line's pace. What a lineman moves by hand isn't a step, and a step that he undoes counts once, though the repeat makes it again.
 14. A line whose last visit found it faulty is on the inspection list, and a line that never had a fault isn't.
+15. A run exits with 0 or 1 only if its whole report was written.
 
 ## Other rules
 - The master has a battery clock that's always right. Times have no zone and no summer time.

@@ -6,7 +6,7 @@ Drives lines of simulated pulse-stepped clocks through a history of outages and 
     tmp/main examples/storm.txt
     tmp/main --pulses < examples/storm.txt    # also logs every pulse and its current
 
-The first run prints [examples/storm.expected](examples/storm.expected). The exit code is 0 if all is well, 1 if something needs inspection, 2 if the scenario can't be read or can't work, and 101 if the output can't be written.
+The first run prints [examples/storm.expected](examples/storm.expected). The exit code is 0 if all is well, 1 if something needs inspection, 2 if the scenario can't be read or can't work, and 101, with one message on standard error, if any of the output can't be written. A pipe whose reader has gone ends the command quietly, with 141.
 
 ## Scenarios
 A scenario has one statement on each line. It needs `run`, `supply` and at least one `line`. A line has to be declared before it's named. Outages, faults, visits and replacements may overlap, and come in any order.
@@ -83,9 +83,8 @@ The proofs cover the master one start, beat or save at a time. That a whole run 
 - Tested: the master logs a memory that wears out. The printed list matches a model's, for generated mixes of outages, faults, visits and replacements on three lines, with and without a memory that wears out, on lines that are waiting or in the dark, and for every three minutes of faults with outages and cut pulses between them. It's also checked for any one or two of twelve lines, and for each number of twelve clocks missing.
 
 **9. The exit code is 1 exactly when something is on the list.**
-- Proved: a run that finishes exits with 1 if the memory or any line has a finding, from a pulse or a visit as in rule 8, and otherwise with 0.
+- Proved: a run that finishes, and whose output was written, exits with 1 if the memory or any line has a finding, from a pulse or a visit as in rule 8, and otherwise with 0.
 - Tested: the exit code agrees with the printed list, in each test of rule 8.
-- Not proved: that the output was written. If it can't be, a run with findings still exits with 1 and gives no warning, where it should exit with 101. That's a bug, which REVIEWS.md describes.
 
 **10. A dial that's out of step keeps its line listed.**
 - Proved, one pulse at a time: a dial that's in step falls behind only if it's unplugged during a whole pulse, whose current then reads as clocks missing. This assumes that a whole pulse is long enough to move a clock.
@@ -108,6 +107,10 @@ The proofs cover the master one start, beat or save at a time. That a whole run 
 **14. A line that the lineman finds faulty is listed, and one that never had a fault isn't.**
 - Proved: a visit marks its own line as faulty exactly when it finds a fault, and nothing else marks a line. The mark stays through any pulses and log entries until that line is signed off, and while it's there the run needs inspection.
 - Tested: the printed list has every line whose last logged visit says `still faulty`, and no line that was given no fault, under generated mishaps and visits.
+
+**15. A run exits with 0 or 1 only if its whole report was written.**
+- Proved: a run that finishes exits with 0 or 1 only if the runtime has confirmed, after the last print, that no output was lost. If some was, it exits with 101, or with 141 if a pipe's reader has gone.
+- Tested, on the built program: the exit code and the one message, with a full disk, one that fills partway and a closed standard output, for healthy and faulty runs.
 
 Only tested: reading scenarios, telling the master the memory's size and where the hands were installed, the simulated station's timing and readings, working out whether an outage, a fault or an unplugging covers a given moment, passing each pulse on to its line's clocks, printing the paces, the log and the inspection list, passing the master's log entries and readings, and the lineman's findings, on to the inspection list, and which stations are refused.
 

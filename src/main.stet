@@ -100,13 +100,26 @@ fn run(options: Options) -> Bool {
 }
 
 fn main() -> u8 {
-  // A run that finishes exits with 1 if its report needs inspection, and otherwise with 0.
+  // A run that finishes, with its output written, exits with 1 if its report needs inspection, and
+  // otherwise with 0.
   claim every Report.needs_inspection(_) returned is_needed {
-    result == if is_needed { 1 } else { 0 }
+    if Stdout.flush returned :done {
+      result == if is_needed { 1 } else { 0 }
+    }
+  }
+
+  // If output was lost, it exits with 101, unless that's because a pipe's reader has gone.
+  claim every Stdout.flush() returned flushed {
+    if flushed is :failed(reason) {
+      result == if reason == :closed { 141 } else { 101 }
+    }
   }
 
   // A run exits with 0 or 1 only once all that it printed is known to have been written.
-  claim if result <= 1 { after run(_) returned _ { last Stdout.flush returned :done } }
+  claim if result <= 1 {
+    after run(_) returned _ { last Stdout.flush returned :done }
+  }
+
   claim after Stdout.flush() returned _ { Console.print never called }
 
   options = cli.read<Options>("pulse-master") catch e { return cli.report(e) }
@@ -114,5 +127,10 @@ fn main() -> u8 {
     return io.report(2, "pulse-master: {system.unquoted_line(e.message)}")
   }
 
-  if needs_inspection { 1 } else { 0 }
+  // The runtime reports lost output by itself, in these words, but only if main returns 0.
+  match Stdout.flush() {
+    :done => if needs_inspection { 1 } else { 0 }
+    :failed(:closed) => 141  // A pipe's reader has gone, and SIGPIPE is being ignored.
+    :failed(_) => io.report(101, "The program couldn't write its standard output.")
+  }
 }

@@ -65,3 +65,11 @@ expect_whole_or_lost 1 --pulses faulty
 expect_end 1 "" piped_to 'sleep 3; cat > out' "$PROGRAM" --pulses faulty
 cmp whole out
 expect_end 141 "" piped_to true "$PROGRAM" --pulses faulty
+
+# It's the same if SIGPIPE is ignored, even for a report that's only written as the run ends.
+mkfifo pipe
+exec 3<> pipe 4> pipe 3<&-
+unread() { (trap '' PIPE; exec "$@" >&4); }
+for scenario in "$storm" healthy faulty; do
+  expect_end 141 "" unread "$PROGRAM" "$scenario"
+done
