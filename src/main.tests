@@ -150,6 +150,56 @@ test "dials with a # in their names are refused, and aren't run as one dial" wit
   })
 }
 
+test "words that aren't dials are refused, and aren't driven" with scenarios {
+  run = "run 2027-01-08 06:00 for 5m\n"
+  joined = "supply 100mA\nline up 12mA a bshort up 2027-01-08 06:01 for 1h\n"
+  with_tool(() => {
+    expect run_command("", input: run + joined)
+      == refusal("line 3: expected a dial's name that isn't a date, but found 2027-01-08")
+    expect run_command("", input: run + "supply 30mA\nline up 12mA north,middle,south\n")
+      == refusal(
+        "line 3: expected a dial's name with no comma or double quote, but found north,middle,south"
+      )
+    expect run_command("", input: run + "supply 100mA\nline up 12mA north \"waiting room\"\n")
+      == refusal(
+        "line 3: expected a dial's name with no comma or double quote, but found \"waiting"
+      )
+  })
+}
+
+test "a dial's name may be a number or a keyword, or have a date in it" with scenarios {
+  input = """
+    run 2027-01-08 06:00 for 2m
+    supply 100mA
+    line up 12mA 1 2-3 porter's fitted-2026-11-30 for # "up", since 2026-11-30
+    """
+
+  stdout = """
+    The lines are pulsed in 1 group, and can hurry at 60 steps a minute.
+
+    2027-01-08 06:00:00.000  power on
+    2027-01-08 06:00:00.000  up: repeating the + pulse for 6:00
+    2027-01-08 06:00:00.500  up: right at 6:00
+
+    Dials at 2027-01-08 06:02:00.000:
+      up  1                  6:02  right
+      up  2-3                6:02  right
+      up  porter's           6:02  right
+      up  fitted-2026-11-30  6:02  right
+      up  for                6:02  right
+
+    Supply: 60 mA at most, of 100 mA.
+    Memory: 1 of 100,000 writes used on the most worn byte.
+
+    Nothing needs inspection.
+
+    """
+
+  with_tool(() => {
+    expect run_command("", input: input) == CommandResult { stdout }
+  })
+}
+
 test "a comment may start a line or follow white space, and may have a # in it" with scenarios {
   input = """
     #Platform clocks, see drawing#7
