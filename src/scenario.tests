@@ -138,3 +138,62 @@ test "in every kind of statement, a # that's in a word or at its end is refused"
     }
   }
 }
+
+test "a statement that has a date is refused if it's joined to a line's dials" {
+  gap = each("", " ", "\r")
+  for statement in every_statement.lines().filter(line => line.contains(" 2027-")) {
+    expect parse(smallest.trim_end() + gap + statement) fails Invalid { line_number: 3, .. }
+  }
+}
+
+// Puts the name among other dials, and expects it to be kept whole, or else refused by name.
+fn expect_dial(name: Str, is_allowed: Bool) {
+  for dials in [[name, "x", "y"], ["x", name, "y"], ["x", "y", name]] {
+    statement = "line down 12mA {dials.join(" ")}"
+    if is_allowed {
+      expect parse(smallest + statement).wires[1].clocks.map(clock => clock.name[..]) == dials[..]
+    } else {
+      message = complaint(statement)
+      expect message.starts_with("4: ") and message.ends_with(" {name}")
+    }
+  }
+}
+
+table NamePart | text: Str {
+  letter       | "a"
+  digit        | "7"
+  hyphen       | "-"
+  apostrophe   | "'"
+  curly_quote  | "“"
+  date         | "2027-01-08"
+  comma        | ","
+  quote        | "\""
+}
+
+test "a dial's name is refused just if it has a comma or a quote, or is a date" (
+  first: NamePart,
+  rest: [NamePart],
+) {
+  parts = [first] + rest
+  name = parts.map(part => part.text).join("")
+  is_date = name == "2027-01-08" or name == "7777-77-77"  // These parts can spell no other.
+  expect_dial(name, not (is_date or parts.has(:comma) or parts.has(:quote)))
+}
+
+test "a name has the form of a date just with 4, 2 and 2 digits, even if there's no such day" {
+  sizes = [each(0..6), each(0..4), each(0..4)]
+  digit = each("0", "1", "9")
+  expect_dial(sizes.map(size => digit.repeat(size)).join("-"), sizes != [4, 2, 2])
+}
+
+test "a date with any one character spoiled is a dial's name" {
+  date = "2027-01-08"
+  place = each(0..date.size)
+  other = each("a", "+", "/", ":", "٣", if date[place] == '-' { "0" } else { "-" })
+  expect_dial("{date[..place]}{other}{date[place + 1..]}", true)
+}
+
+test "a line's own name may have a comma or a quote, or be a date" {
+  name = each("up,down", "\"down\"", "2027-01-08")
+  expect parse(smallest + "line {name} 12mA hall").wires[1].name == name
+}
