@@ -19,6 +19,7 @@
 13. No dial takes more steps in one minute's beats than its line's pace. What a lineman moves by hand isn't a step, and a step that he undoes counts once, though the repeat makes it again.
 14. A line whose last visit found it faulty is on the inspection list, and a line that never had a fault isn't.
 15. A run exits with 0 or 1 only if its whole report was written.
+16. No dial's name has a comma or a double quote, or is, as a whole, four digits, a hyphen, two digits, a hyphen and two digits, whether or not there's such a day. A line's own name may be any of those.
 
 ## Other rules
 - The master has a battery clock that's always right. Times have no zone and no summer time.

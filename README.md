@@ -13,6 +13,8 @@ A scenario has one statement on each line. It needs `run`, `supply` and at least
 
 A `#` starts a comment at the start of a line or after white space. Any other `#` outside a comment is refused, so a name can't have one.
 
+Dials' names are parted by white space alone. One can't have a comma or a double quote, and can't be, as a whole, in the form of a date, such as `2027-01-08`. That catches a statement with a date that's joined to a `line`, as by `cat` on a file with no final newline. A joined statement that has no date, such as `pace up 12`, can still be read as dials, and any statement that's joined to a comment is part of the comment.
+
 | Statement | Meaning |
 |-|-|
 | `run 2027-01-08 06:00 for 26h` | The time to simulate |
@@ -111,6 +113,9 @@ The proofs cover the master one start, beat or save at a time. That a whole run 
 **15. A run exits with 0 or 1 only if its whole report was written.**
 - Proved: a run that finishes exits with 0 or 1 only if the runtime has confirmed, after the last print, that no output was lost. If some was, it exits with 101, or with 141 if a pipe's reader has gone.
 - Tested, on the built program: the exit code and the one message, with a full disk, one that fills partway and a closed standard output, for healthy and faulty runs.
+
+**16. No dial's name has a comma or a double quote, or is a date.**
+- Tested: generated names, and those at or near the form of a date, are refused or kept as this rule says. Each kind of statement that has a date is refused when it's joined to a line's dials.
 
 Only tested: reading scenarios, telling the master the memory's size and where the hands were installed, the simulated station's timing and readings, working out whether an outage, a fault or an unplugging covers a given moment, passing each pulse on to its line's clocks, printing the paces, the log and the inspection list, passing the master's log entries and readings, and the lineman's findings, on to the inspection list, and which stations are refused.
 

@@ -149,7 +149,7 @@ fn Draft.add_line(edit self, name: Str, coil: Rating, dials: [Str]) {
 
   var unplugged = Map<Text, List<Span>>()
   for dial_name in dials {
-    check_name(dial_name)
+    check_dial_name(dial_name)
     if unplugged.has(dial_name) {
       fail Mistake { message: "{name} has two dials named {dial_name}" }
     }
@@ -210,6 +210,25 @@ fn check_name(name: Str) {
   if name.chars.any(char => char.is_unsafe_to_print()) {
     fail Mistake { message: "a name can't have a control character" }
   }
+}
+
+// Any word after a line's current is taken for a dial. These ones show that something else was
+// meant: a list, a name of several words, or another statement that has been joined on.
+fn check_dial_name(name: Str) {
+  check_name(name)
+  if name.has(',') or name.has('"') {
+    fail expected("a dial's name with no comma or double quote", name)
+  }
+
+  if has_date_form(name) { fail expected("a dial's name that isn't a date", name) }
+}
+
+// There needn't be such a day.
+fn has_date_form(word: Str) -> Bool {
+  word.size == 10
+    and word[4] == '-'
+    and word[7] == '-'
+    and word.bytes.count(byte => byte.is_digit()) == 8
 }
 
 fn parse_moment(date: Str, clock: Str) -> Moment {
