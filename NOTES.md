@@ -1,7 +1,7 @@
 # Notes
 
 ## Open questions
-- **Does a step count twice against the pace if a lineman undoes it?** A pulse that's cut can step a dial, a visit in the dark sets it back, and the repeat steps it again. The master knows nothing of the visit, and the repeat has to go out whatever the pace, so for rule 13 that step counts once. Counted each time, a dial with a pace of 2 can take 3 steps in a minute, and one more for each further cut and visit. To rule that out, the lineman would have to leave such a dial as he finds it.
+None.
 
 ## Rules that must always hold
 1. No clock steps twice for one minute, or misses one, wherever the power is cut. An interrupted pulse is repeated with the same polarity.
@@ -10,13 +10,13 @@
 4. A power cut, even in the middle of a save, never makes the master forget where the hands are.
 5. No part of the memory wears out long before the rest, even if saves are cut again and again. Rule 4 comes first, so the slot that holds the newest record takes no wear until another save finishes. The one exception is a series of cuts that leave no trace, which wears one slot. The cost is that one slot.
 6. A short, a broken wire or a missing clock that spoils a whole pulse is reported, and a healthy line never is. A pulse that's cut off by an outage gives no reading and is repeated, so a fault that meets only that pulse isn't reported, unless a visit finds it.
-7. No dial is dropped from a scenario because its name has a `#`.
+7. No dial is dropped from a scenario because its name has a `#`. A word that starts with `#` begins a comment, so it isn't a dial's name.
 8. The inspection list has exactly what's outstanding. On every line, that's the faults that whole pulses showed since it was last signed off, each with its true count and first time since then. If there are none, it's the first visit since then that found the line faulty, if any did. The memory is on it just if the one fitted last has worn out, with the first time that it did.
 9. A run whose output was written exits with 1 exactly when the list has a line or the memory on it.
 10. A dial that has fallen out of step with its line keeps that line on the inspection list until a visit has set it.
 11. Once its line is signed off, no dial gains or loses a step until one is next unplugged, whenever the visit came.
 12. Replacing the memory never loses where the hands are.
-13. No dial takes more steps in one minute's beats than its line's pace. What a lineman moves by hand isn't a step, and a step that he undoes counts once, though the repeat makes it again.
+13. No dial takes more steps in one minute's beats than its line's pace. What a lineman moves by hand isn't a step, and a step that he undoes, and the repeat makes again, counts once against the pace.
 14. A line whose last visit found it faulty is on the inspection list, and a line that never had a fault isn't.
 15. A run exits with 0 or 1 only if its whole report was written.
 16. No dial's name has a comma or a double quote, or is, as a whole, four digits, a hyphen, two digits, a hyphen and two digits, whether or not there's such a day. A line's own name may be any of those.
@@ -27,12 +27,13 @@
 - A clock needs no rest between steps. A group is pulsed as soon as those before it are done, so a hurrying line's steps can be just 0.55 s apart.
 - Each line, heaviest first, goes in the first group with room. That isn't always the fewest groups, so a station may hurry more slowly than it could, or be refused though it could work.
 - A line needs one coil's current to spare, or a short would look like a healthy line. A station without that is refused.
-- The clocks stop when the memory wears out, since steps that weren't saved would be forgotten in the next outage. They go again when it's replaced.
+- The clocks stop when the memory wears out, since steps that weren't saved would be forgotten in the next outage. They go again when it's replaced. A restart tries the old one again, and takes any step that it can still save. A memory isn't listed until a save has failed, however many of its writes are used.
 - Only a restart that finds a half-written slot picks a new place in the ring. A cut that leaves its byte as it was leaves no trace.
 - A memory of two slots is accepted, though every cut save then lands on the same one.
 - Records have no checksum, so a byte that decayed could set a line wrong unnoticed. A simulated one never does.
 - A save that has to pass over many worn slots can overrun its beat. A hurrying line then loses that beat, and the log gives a new time if it will be right in a later minute.
 - The last pulse is repeated at every power-on, including the first, in a beat of its own. Plans are made in the next beat.
+- A pulse is cut if an outage begins at the very moment that it ends, since the master can't read it.
 - A fault during any part of a pulse counts for the whole pulse. One that meets no pulse does no harm, and goes unnoticed unless a visit finds it. If several meet one pulse, a break hides a short, and either hides a missing clock.
 - A fault is logged when it appears or changes, and again after an outage. It stays on the inspection list until its line is signed off, even if it clears. Each number of missing clocks is a fault of its own, and a fault's time is when its pulse ended.
 - A line goes on when only some of its clocks answer. The current shows how many are missing but not which, so the whole line is listed for inspection.

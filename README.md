@@ -76,7 +76,7 @@ The proofs cover the master one start, beat or save at a time. That a whole run 
 
 **7. No dial is dropped for a `#` in its name.**
 - Tested: a line of generated names has every dial that comes before its comment, or is refused. A `#` in or just after any word of each kind of statement is refused.
-- Not covered: a name that starts with `#`. That begins a comment, so `line up 12mA platform #1 #2` has one dial.
+- A word that starts with `#` isn't a name. It begins a comment, so `line up 12mA platform #1 #2` has one dial.
 
 **8. The inspection list is exact.**
 - Proved: the master reports what each whole pulse's current showed, under that pulse's line. A line's findings are exactly the faults reported since it was last signed off, each with its count and first time. Signing off one line changes nothing else on the list.
@@ -104,7 +104,7 @@ The proofs cover the master one start, beat or save at a time. That a whole run 
 **13. No dial takes more steps in a minute's beats than its pace.**
 - Proved: the master has the scenario's pace for each line, and a saved position moves only in a beat that its line's pace allows, by one step. Those are the beats that NOTES.md gives. A minute has as many as the pace, or all of its beats if that's fewer, and its first beat is always one.
 - Tested: that the dials themselves keep to the pace, with repeats and tries, under generated mishaps and visits, and when a cut step is repeated in the next minute. With slow saves, the pulses do.
-- Counted once: a cut pulse's step that a lineman undoes, and the repeat makes again. See the open question in NOTES.md.
+- Counted once: a cut pulse's step that a lineman undoes, and the repeat makes again.
 
 **14. A line that the lineman finds faulty is listed, and one that never had a fault isn't.**
 - Proved: a visit marks its own line as faulty exactly when it finds a fault, and nothing else marks a line. The mark stays through any pulses and log entries until that line is signed off, and while it's there the run needs inspection.

@@ -1,4 +1,5 @@
 # Reviews
+Nothing below is still open. The bug, case 1 and case 5 have been fixed, and the owner has settled the rest as the program behaves.
 
 ## 2027-01-09, at eefac5f
 One bug, in how the command ends. None was found in driving the clocks.
