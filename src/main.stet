@@ -102,11 +102,10 @@ fn run(options: Options) -> Bool {
 fn main() -> u8 {
   // A run that finishes, with its output written, exits with 1 if its report needs inspection, and
   // otherwise with 0.
-  claim every Report.needs_inspection(_) returned is_needed {
-    if Stdout.flush returned :done {
+  claim Stdout.flush returned :failed(_)
+    or every Report.needs_inspection(_) returned is_needed {
       result == if is_needed { 1 } else { 0 }
     }
-  }
 
   // If output was lost, it exits with 101, unless that's because a pipe's reader has gone.
   claim every Stdout.flush() returned flushed {
