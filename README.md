@@ -13,7 +13,7 @@ A scenario has one statement on each line. It needs `run`, `supply` and at least
 
 A `#` starts a comment at the start of a line or after white space. Any other `#` outside a comment is refused, so a name can't have one.
 
-Dials' names are parted by white space alone. One can't have a comma or a double quote, and can't be, as a whole, in the form of a date, such as `2027-01-08`. That catches a statement with a date that's joined to a `line`, as by `cat` on a file with no final newline. A joined statement that has no date, such as `pace up 12`, can still be read as dials, and any statement that's joined to a comment is part of the comment.
+Dials' names are parted by white space alone. One can't have a comma or a double quote, and can't be, as a whole, in the form of a date, such as `2027-01-08`, though a line's own name can. That catches a statement with a date that's joined to a `line`, as by `cat` on a file with no final newline. A joined statement that has no date, such as `pace up 12`, can still be read as dials, and any statement that's joined to a comment is part of the comment.
 
 | Statement | Meaning |
 |-|-|
@@ -35,7 +35,7 @@ NOTES.md has the exact rules for paces, visits and replacements.
 ## How it works
 - **Beats.** The lines are packed into groups that the supply can drive at once, though not always the fewest. A beat has time for one save and a 500 ms pulse for each group, and a hurrying line steps once in each. One with a pace steps in only that many of a minute's beats, spread evenly from the first. There are at most 60 beats in a minute, and a station that can't fit 2 is refused.
 - **Cuts.** A position is saved before its pulse is sent, and its polarity follows from whether the minute is even. After an outage the master repeats that pulse, which moves only the clocks that missed it.
-- **Current.** A line's driver is limited to one coil more than the line should draw, and that much of the supply is set aside for it. A short or an open line is held and tried each minute, and then catches up. A line that has lost only some clocks goes on.
+- **Current.** A line's driver is limited to one coil more than the line should draw, and that much of the supply is set aside for it. A short or an open line is held and tried each minute, and then catches up. A line that has lost only some clocks goes on. The current shows how many are missing but not which, so the whole line is listed for inspection.
 - **Inspection.** A fault counts once for each unbroken series of its line's whole pulses that show it. A whole pulse that's healthy, or shows a different fault, ends the series, and an outage or a cut pulse doesn't. So a fault that clears and returns in the dark counts once. The log still repeats a fault after each outage. A visit that finds a fault lists its line too, and has a row of its own if no pulse has shown one. Signing off takes a line's findings off the list, and replacing the memory takes that off, so the list and the exit code cover only what's outstanding.
 - **Memory.** Records of ten bits a line go around a ring of slots. Each byte is read back, and a worn slot is passed over. If a restart finds a slot half written, the clock picks where the ring goes on, so that cut saves don't all wear the same slot. While a new memory has no record, the master uses the positions that were carried over to its settings.
 
@@ -74,19 +74,24 @@ The proofs cover the master one start, beat or save at a time. That a whole run 
 - Tested: on every line, the reports are exactly the faults that met a whole pulse, for generated mixes and for a fault in each millisecond of a beat.
 - Not reported: a fault that meets no whole pulse and no visit. A waiting line gets no pulses, so it can be faulty for hours and stay off the list.
 
-**7. No dial is dropped for a `#` in its name.**
+**7. No dial is dropped for a `#` in its name, and no name has a comma or a double quote, or is a date.**
 - Tested: a line of generated names has every dial that comes before its comment, or is refused. A `#` in or just after any word of each kind of statement is refused.
 - A word that starts with `#` isn't a name. It begins a comment, so `line up 12mA platform #1 #2` has one dial.
+- Tested: generated names, and those at or near the form of a date, are refused or kept as this rule says. Each kind of statement that has a date is refused when it's joined to a line's dials.
 
 **8. The inspection list is exact.**
 - Proved: the master reports what each whole pulse's current showed, under that pulse's line. A line's findings are exactly the faults reported since it was last signed off, each with its count and first time. Signing off one line changes nothing else on the list.
 - Proved: a line keeps the time of the first visit that found it faulty since it was last signed off.
 - Proved: the memory is listed from when the log first says that it's worn out until the log says that it's replaced.
 - Tested: the master logs a memory that wears out. The printed list matches a model's, for generated mixes of outages, faults, visits and replacements on three lines, with and without a memory that wears out, on lines that are waiting or in the dark, and for every three minutes of faults with outages and cut pulses between them. It's also checked for any one or two of twelve lines, and for each number of twelve clocks missing.
+- Proved: a visit marks its own line as faulty exactly when it finds a fault, and nothing else marks a line. The mark stays through any pulses and log entries until that line is signed off, and while it's there the run needs inspection.
+- Tested: the printed list has every line whose last logged visit says `still faulty`, and no line that was given no fault, under generated mishaps and visits.
 
-**9. The exit code is 1 exactly when something is on the list.**
+**9. A run exits with 0 or 1 only if its whole report was written, and with 1 exactly when something is on the list.**
 - Proved: a run that finishes, and whose output was written, exits with 1 if the memory or any line has a finding, from a pulse or a visit as in rule 8, and otherwise with 0.
 - Tested: the exit code agrees with the printed list, in each test of rule 8.
+- Proved: a run that finishes exits with 0 or 1 only if the runtime has confirmed, after the last print, that no output was lost. If some was, it exits with 101, or with 141 if a pipe's reader has gone.
+- Tested, on the built program: the exit code and the one message, with a full disk, one that fills partway and a closed standard output, for healthy and faulty runs.
 
 **10. A dial that's out of step keeps its line listed.**
 - Proved, one pulse at a time: a dial that's in step falls behind only if it's unplugged during a whole pulse, whose current then reads as clocks missing. This assumes that a whole pulse is long enough to move a clock.
@@ -105,17 +110,6 @@ The proofs cover the master one start, beat or save at a time. That a whole run 
 - Proved: the master has the scenario's pace for each line, and a saved position moves only in a beat that its line's pace allows, by one step. Those are the beats that NOTES.md gives. A minute has as many as the pace, or all of its beats if that's fewer, and its first beat is always one.
 - Tested: that the dials themselves keep to the pace, with repeats and tries, under generated mishaps and visits, and when a cut step is repeated in the next minute. With slow saves, the pulses do.
 - Counted once: a cut pulse's step that a lineman undoes, and the repeat makes again.
-
-**14. A line that the lineman finds faulty is listed, and one that never had a fault isn't.**
-- Proved: a visit marks its own line as faulty exactly when it finds a fault, and nothing else marks a line. The mark stays through any pulses and log entries until that line is signed off, and while it's there the run needs inspection.
-- Tested: the printed list has every line whose last logged visit says `still faulty`, and no line that was given no fault, under generated mishaps and visits.
-
-**15. A run exits with 0 or 1 only if its whole report was written.**
-- Proved: a run that finishes exits with 0 or 1 only if the runtime has confirmed, after the last print, that no output was lost. If some was, it exits with 101, or with 141 if a pipe's reader has gone.
-- Tested, on the built program: the exit code and the one message, with a full disk, one that fills partway and a closed standard output, for healthy and faulty runs.
-
-**16. No dial's name has a comma or a double quote, or is a date.**
-- Tested: generated names, and those at or near the form of a date, are refused or kept as this rule says. Each kind of statement that has a date is refused when it's joined to a line's dials.
 
 Only tested: reading scenarios, telling the master the memory's size and where the hands were installed, the simulated station's timing and readings, working out whether an outage, a fault or an unplugging covers a given moment, passing each pulse on to its line's clocks, printing the paces, the log and the inspection list, passing the master's log entries and readings, and the lineman's findings, on to the inspection list, and which stations are refused.
 
