@@ -9,22 +9,29 @@ const storm: Str = embed "../examples/storm.txt"
 const storm_log: Str = embed "../examples/storm.expected"
 const hall = "run 2027-01-08 23:59 for 2m\nsupply 30mA\nline hall 10mA east west\n"
 
+with scenarios
+
 fn with_tool(scene: fn()) {
   scenarios.run(main, autostart: false, files: [("storm", storm)], scene)
+}
+
+// Runs the command to its end, with this on its standard input.
+fn run_tool(input: Str = "", arguments: Str = "") -> CommandResult {
+  var result = CommandResult {}
+  with_tool(() => { result = run_command(arguments, input) })
+  result
 }
 
 fn refusal(message: Str) -> CommandResult {
   CommandResult { exit_code: 2, stderr: "pulse-master: {message}\n" }
 }
 
-test "the storm, from a file and from standard input" with scenarios {
-  with_tool(() => {
-    expect run_command("storm") == CommandResult { exit_code: 1, stdout: storm_log }
-    expect run_command("-", input: storm) == CommandResult { exit_code: 1, stdout: storm_log }
-  })
+test "the storm, from a file and from standard input" {
+  expect run_tool(arguments: "storm") == CommandResult { exit_code: 1, stdout: storm_log }
+  expect run_tool(storm, "-") == CommandResult { exit_code: 1, stdout: storm_log }
 }
 
-test "a quiet night, with every pulse" with scenarios {
+test "a quiet night, with every pulse" {
   stdout = """
     The lines are pulsed in 1 group, and can hurry at 60 steps a minute.
 
@@ -46,12 +53,10 @@ test "a quiet night, with every pulse" with scenarios {
 
     """
 
-  with_tool(() => {
-    expect run_command("--pulses", input: hall) == CommandResult { stdout }
-  })
+  expect run_tool(hall, "--pulses") == CommandResult { stdout }
 }
 
-test "a worn memory and a fault that comes back are listed for inspection" with scenarios {
+test "a worn memory and a fault that comes back are listed for inspection" {
   input = """
     run 2027-01-08 06:00 for 1h
     supply 20mA
@@ -70,14 +75,12 @@ test "a worn memory and a fault that comes back are listed for inspection" with 
 
     """
 
-  with_tool(() => {
-    result = run_command("", input: input)
-    expect result.exit_code == 1 and result.stdout.contains("hall  east  6:10  50 min slow")
-    expect result.stdout.last_bytes(ending.size) == ending
-  })
+  result = run_tool(input)
+  expect result.exit_code == 1 and result.stdout.contains("hall  east  6:10  50 min slow")
+  expect result.stdout.last_bytes(ending.size) == ending
 }
 
-test "a short that meets only a pulse that's cut off needs no inspection" with scenarios {
+test "a short that meets only a pulse that's cut off needs no inspection" {
   input = """
     run 2027-01-08 06:00 for 10m
     supply 50mA
@@ -110,64 +113,49 @@ test "a short that meets only a pulse that's cut off needs no inspection" with s
 
     """
 
-  with_tool(() => {
-    expect run_command("", input: input) == CommandResult { stdout }
-  })
+  expect run_tool(input) == CommandResult { stdout }
 }
 
-test "a hurry that ends after the year 9999 is given its real time" with scenarios {
+test "a hurry that ends after the year 9999 is given its real time" {
   input = "run 9999-12-31 23:58 for 1m\nsupply 20mA\nline up 10mA a\nhands up 5:00"
-  with_tool(() => {
-    expect run_command("", input: input).stdout.contains("302 min fast; hurrying until 00:05\n")
-  })
+  expect run_tool(input).stdout.contains("302 min fast; hurrying until 00:05\n")
 }
 
-test "a scenario that can't be read or can't work is refused" with scenarios {
+test "a scenario that can't be read or can't work is refused" {
   crowd = List.filled_by(60, index => "line l{index} 10mA a b\n").join("")
-  with_tool(() => {
-    expect run_command("x") == refusal("\"x\": no such file or folder")
-    expect run_command("", input: "") == refusal("there's no `run DATE TIME for LENGTH`")
-    expect run_command("", input: hall + "outage")
-      == refusal("line 4: expected `outage DATE TIME for LENGTH`")
-    expect run_command("", input: hall + "visit down 2027-01-09 00:00")
-      == refusal("line 4: no line named down comes before this")
-    expect run_command("", input: hall + "memory 17 bytes 9 writes")
-      == refusal("the memory needs 18 bytes to hold two records")
-    expect run_command("", input: hall + "line tower 16mA face") == refusal(
-      "tower needs a supply of 32 mA: a coil's current for each clock, and one more to detect a short"
-    )
-    expect run_command("", input: hall + crowd)
-      == refusal("stepping every line once would take 30.836s, and catching up needs 30s or less")
-    expect run_command("--help").stdout.contains("usage")
-  })
+  expect run_tool(arguments: "x") == refusal("\"x\": no such file or folder")
+  expect run_tool("") == refusal("there's no `run DATE TIME for LENGTH`")
+  expect run_tool(hall + "outage") == refusal("line 4: expected `outage DATE TIME for LENGTH`")
+  expect run_tool(hall + "visit down 2027-01-09 00:00")
+    == refusal("line 4: no line named down comes before this")
+  expect run_tool(hall + "memory 17 bytes 9 writes")
+    == refusal("the memory needs 18 bytes to hold two records")
+  expect run_tool(hall + "line tower 16mA face") == refusal(
+    "tower needs a supply of 32 mA: a coil's current for each clock, and one more to detect a short"
+  )
+  expect run_tool(hall + crowd)
+    == refusal("stepping every line once would take 30.836s, and catching up needs 30s or less")
+  expect run_tool(arguments: "--help").stdout.contains("usage")
 }
 
-test "dials with a # in their names are refused, and aren't run as one dial" with scenarios {
+test "dials with a # in their names are refused, and aren't run as one dial" {
   input = "run 2027-01-08 06:00 for 1h\nsupply 50mA\nline up 12mA clock#1 clock#2 clock#3 clock#4\n"
-  with_tool(() => {
-    expect run_command("", input: input)
-      == refusal("line 3: a comment's `#` needs a space before it")
-  })
+  expect run_tool(input) == refusal("line 3: a comment's `#` needs a space before it")
 }
 
-test "words that aren't dials are refused, and aren't driven" with scenarios {
+test "words that aren't dials are refused, and aren't driven" {
   run = "run 2027-01-08 06:00 for 5m\n"
   joined = "supply 100mA\nline up 12mA a bshort up 2027-01-08 06:01 for 1h\n"
-  with_tool(() => {
-    expect run_command("", input: run + joined)
-      == refusal("line 3: expected a dial's name that isn't a date, but found 2027-01-08")
-    expect run_command("", input: run + "supply 30mA\nline up 12mA north,middle,south\n")
-      == refusal(
-        "line 3: expected a dial's name with no comma or double quote, but found north,middle,south"
-      )
-    expect run_command("", input: run + "supply 100mA\nline up 12mA north \"waiting room\"\n")
-      == refusal(
-        "line 3: expected a dial's name with no comma or double quote, but found \"waiting"
-      )
-  })
+  expect run_tool(run + joined)
+    == refusal("line 3: expected a dial's name that isn't a date, but found 2027-01-08")
+  expect run_tool(run + "supply 30mA\nline up 12mA north,middle,south\n") == refusal(
+    "line 3: expected a dial's name with no comma or double quote, but found north,middle,south"
+  )
+  expect run_tool(run + "supply 100mA\nline up 12mA north \"waiting room\"\n")
+    == refusal("line 3: expected a dial's name with no comma or double quote, but found \"waiting")
 }
 
-test "a dial's name may be a number or a keyword, or have a date in it" with scenarios {
+test "a dial's name may be a number or a keyword, or have a date in it" {
   input = """
     run 2027-01-08 06:00 for 2m
     supply 100mA
@@ -195,12 +183,10 @@ test "a dial's name may be a number or a keyword, or have a date in it" with sce
 
     """
 
-  with_tool(() => {
-    expect run_command("", input: input) == CommandResult { stdout }
-  })
+  expect run_tool(input) == CommandResult { stdout }
 }
 
-test "a comment may start a line or follow white space, and may have a # in it" with scenarios {
+test "a comment may start a line or follow white space, and may have a # in it" {
   input = """
     #Platform clocks, see drawing#7
     run 2027-01-08 06:00 for 1h
@@ -228,12 +214,10 @@ test "a comment may start a line or follow white space, and may have a # in it" 
 
     """
 
-  with_tool(() => {
-    expect run_command("", input: input) == CommandResult { stdout }
-  })
+  expect run_tool(input) == CommandResult { stdout }
 }
 
-test "a reader that goes away ends the tool with 141" with scenarios {
+test "a reader that goes away ends the tool with 141" {
   with_tool(() => {
     process = start_command("storm")
     process.close_output()
@@ -241,8 +225,7 @@ test "a reader that goes away ends the tool with 141" with scenarios {
   })
 }
 
-test "a short that lasts through two outages is logged three times, and listed once"
-    with scenarios {
+test "a short that lasts through two outages is logged three times, and listed once" {
   input = """
     run 2027-01-08 06:00 for 1h
     supply 50mA
@@ -285,12 +268,10 @@ test "a short that lasts through two outages is logged three times, and listed o
 
     """
 
-  with_tool(() => {
-    expect run_command("", input: input) == CommandResult { exit_code: 1, stdout }
-  })
+  expect run_tool(input) == CommandResult { exit_code: 1, stdout }
 }
 
-test "a healthy pulse ends a fault, even if it's the first after an outage" with scenarios {
+test "a healthy pulse ends a fault, even if it's the first after an outage" {
   input = """
     run 2027-01-08 06:00 for 1h
     supply 50mA
@@ -336,12 +317,10 @@ test "a healthy pulse ends a fault, even if it's the first after an outage" with
 
     """
 
-  with_tool(() => {
-    expect run_command("", input: input) == CommandResult { exit_code: 1, stdout }
-  })
+  expect run_tool(input) == CommandResult { exit_code: 1, stdout }
 }
 
-test "a fault that clears and returns in the dark counts once" with scenarios {
+test "a fault that clears and returns in the dark counts once" {
   input = """
     run 2027-01-08 06:00 for 1h
     supply 50mA
@@ -380,12 +359,10 @@ test "a fault that clears and returns in the dark counts once" with scenarios {
 
     """
 
-  with_tool(() => {
-    expect run_command("", input: input) == CommandResult { exit_code: 1, stdout }
-  })
+  expect run_tool(input) == CommandResult { exit_code: 1, stdout }
 }
 
-test "a fault on only the second line is listed, and gives exit 1" with scenarios {
+test "a fault on only the second line is listed, and gives exit 1" {
   input = """
     run 2027-01-08 06:00 for 1h
     supply 50mA
@@ -420,12 +397,10 @@ test "a fault on only the second line is listed, and gives exit 1" with scenario
 
     """
 
-  with_tool(() => {
-    expect run_command("", input: input) == CommandResult { exit_code: 1, stdout }
-  })
+  expect run_tool(input) == CommandResult { exit_code: 1, stdout }
 }
 
-test "each different fault on a line is listed, with the number of missing clocks" with scenarios {
+test "each different fault on a line is listed, with the number of missing clocks" {
   input = """
     run 2027-01-08 06:00 for 1h
     supply 50mA
@@ -463,12 +438,10 @@ test "each different fault on a line is listed, with the number of missing clock
 
     """
 
-  with_tool(() => {
-    expect run_command("", input: input) == CommandResult { exit_code: 1, stdout }
-  })
+  expect run_tool(input) == CommandResult { exit_code: 1, stdout }
 }
 
-test "a worn memory alone gives exit 1, and is listed with when it first failed" with scenarios {
+test "a worn memory alone gives exit 1, and is listed with when it first failed" {
   input = """
     run 2027-01-08 06:00 for 1h
     supply 50mA
@@ -502,9 +475,7 @@ test "a worn memory alone gives exit 1, and is listed with when it first failed"
 
     """
 
-  with_tool(() => {
-    expect run_command("", input: input) == CommandResult { exit_code: 1, stdout }
-  })
+  expect run_tool(input) == CommandResult { exit_code: 1, stdout }
 }
 
 fn moment_text(moment: Moment) -> Text {
@@ -544,7 +515,7 @@ fn expected_entries(
 
 // Expects the output to end with just this list, and the exit code to say whether it's empty.
 fn expect_list(input: Str, list: Str) {
-  result = run_command("", input: input)
+  result = run_tool(input)
   expect (result.exit_code, result.stdout.cut_text("most worn byte.\n\n").1)
     == if list.is_empty() { (0, "Nothing needs inspection.\n") } else { (1, "To inspect:\n{list}") }
 }
@@ -583,15 +554,15 @@ fn expect_exact_list(mishaps: [Mishap], statements: Str = "", calls: [Call] = []
 
 test "the list has each series of whole pulses that show a fault, and nothing else" (
   mishaps: Mishaps,
-) with scenarios {
-  with_tool(() => expect_exact_list(mishaps))
+) {
+  expect_exact_list(mishaps)
 }
 
 test "after any visits, the list has just what each line has shown since it was signed off" (
   mishaps: Mishaps,
   calls: Calls,
-) with scenarios {
-  with_tool(() => expect_exact_list(mishaps, calls: calls))
+) {
+  expect_exact_list(mishaps, calls: calls)
 }
 
 // These are the ways for a line to get no pulses, so that only the lineman can find its fault.
@@ -606,36 +577,34 @@ test "the list is exact when lines get no pulses between their visits" (
   mishaps: Mishaps,
   calls: Calls,
   lull: Lull,
-) with scenarios {
-  with_tool(() => expect_exact_list(mishaps, lull.statements, calls))
+) {
+  expect_exact_list(mishaps, lull.statements, calls)
 }
 
 test "a line whose last visit found it faulty is listed, and one that never had a fault isn't" (
   mishaps: Mishaps,
   calls: Calls,
   lull: Lull?,
-) with scenarios {
-  with_tool(() => {
-    result = run_command("", input: ten_minutes(mishaps, lull?.statements else "", calls))
-    expect result.stderr == ""
-    (log, list) = result.stdout.cut_text("To inspect:")
-    for track in Track.all {
-      is_listed = (list else "").contains("\n  {track.name}: ")
-      last_visit = log.lines().last_where(entry => entry.contains("  {track.name}: visited; "))
-      if last_visit is some(entry) and entry.ends_with("still faulty") {
-        expect is_listed and result.exit_code == 1
-      }
-
-      had_fault = mishaps.any(mishap => {
-        mishap.harm is :short(on) | :open(on) | :unplug(on, _) and on == track
-      })
-
-      if not had_fault { expect not is_listed }
+) {
+  result = run_tool(ten_minutes(mishaps, lull?.statements else "", calls))
+  expect result.stderr == ""
+  (log, list) = result.stdout.cut_text("To inspect:")
+  for track in Track.all {
+    is_listed = (list else "").contains("\n  {track.name}: ")
+    last_visit = log.lines().last_where(entry => entry.contains("  {track.name}: visited; "))
+    if last_visit is some(entry) and entry.ends_with("still faulty") {
+      expect is_listed and result.exit_code == 1
     }
-  })
+
+    had_fault = mishaps.any(mishap => {
+      mishap.harm is :short(on) | :open(on) | :unplug(on, _) and on == track
+    })
+
+    if not had_fault { expect not is_listed }
+  }
 }
 
-test "a fault that returns just after a visit is listed afresh" with scenarios {
+test "a fault that returns just after a visit is listed afresh" {
   harm = each(Harm.short(:up), :open(:up), :unplug(:up, 0))
   mishaps = [
     Mishap { harm, from: (0, 2000), length: (1, 0) },
@@ -644,7 +613,7 @@ test "a fault that returns just after a visit is listed afresh" with scenarios {
 
   // The first ends at 2001 ms, and no pulse comes between the two.
   call = Call { track: :up, minute: 1, offset: each(2000, 2001, 2199, 2200) }
-  with_tool(() => expect_exact_list(mishaps, calls: [call]))
+  expect_exact_list(mishaps, calls: [call])
 }
 
 type ShortLife = Int where 1 <= it <= 5
@@ -653,13 +622,13 @@ test "a memory that wears out is listed first, with or without faults, outages a
   mishaps: Mishaps,
   calls: Calls,
   writes: ShortLife,
-) with scenarios {
+) {
   // After the late outage, a memory that's worn out already is logged again.
   statements = "memory 22 bytes {writes} writes\noutage @ 06:09:30 for 1s"
-  with_tool(() => expect_exact_list(mishaps, statements, calls))
+  expect_exact_list(mishaps, statements, calls)
 }
 
-test "any three minutes of faults are counted right, whatever comes between them" with scenarios {
+test "any three minutes of faults are counted right, whatever comes between them" {
   conditions: List<List<Harm>> = [
     [],
     [:short(:up)],
@@ -681,10 +650,10 @@ test "any three minutes of faults are counted right, whatever comes between them
     }
   }
 
-  with_tool(() => expect_exact_list(mishaps))
+  expect_exact_list(mishaps)
 }
 
-test "of twelve lines, any one or two that break are listed, or all of them" with scenarios {
+test "of twelve lines, any one or two that break are listed, or all of them" {
   pair = if each(false, true) { [each(0..12), each(0..12)] } else { none }
   var input = "run 2027-01-08 06:00 for 1m\nsupply 240mA\n", list = ""
   for index in 0..12 {
@@ -694,10 +663,10 @@ test "of twelve lines, any one or two that break are listed, or all of them" wit
     list.add("  l{index}: d{index}\n    no clock answers at 2027-01-08 06:00:00.500\n")
   }
 
-  with_tool(() => expect_list(input, list))
+  expect_list(input, list)
 }
 
-test "twelve clocks that go one by one, every hour, are listed as twelve faults" with scenarios {
+test "twelve clocks that go one by one, every hour, are listed as twelve faults" {
   dials = List.filled_by(12, index => "d{index}")
   var input = "run 2027-01-08 00:00 for 1d\nsupply 130mA\nline up 10mA {dials.join(" ")}\n"
   var list = "  up: {dials.join(", ")}\n"
@@ -711,10 +680,10 @@ test "twelve clocks that go one by one, every hour, are listed as twelve faults"
     list.add("    {fault} 24 times, first at 2027-01-08 00:{minute}:00.536\n")
   }
 
-  with_tool(() => expect_list(input, list))
+  expect_list(input, list)
 }
 
-test "a visit sets a slow dial and signs off its line" with scenarios {
+test "a visit sets a slow dial and signs off its line" {
   input = """
     run 2027-01-08 06:00 for 1h
     supply 50mA
@@ -747,12 +716,10 @@ test "a visit sets a slow dial and signs off its line" with scenarios {
 
     """
 
-  with_tool(() => {
-    expect run_command("", input: input) == CommandResult { stdout }
-  })
+  expect run_tool(input) == CommandResult { stdout }
 }
 
-test "a faulty line stays listed, and one that's signed off starts afresh" with scenarios {
+test "a faulty line stays listed, and one that's signed off starts afresh" {
   input = """
     run 2027-01-08 06:00 for 20m
     supply 100mA
@@ -808,12 +775,10 @@ test "a faulty line stays listed, and one that's signed off starts afresh" with 
 
     """
 
-  with_tool(() => {
-    expect run_command("", input: input) == CommandResult { exit_code: 1, stdout }
-  })
+  expect run_tool(input) == CommandResult { exit_code: 1, stdout }
 }
 
-test "a visit in the dark sets back the dials that a cut pulse stepped" with scenarios {
+test "a visit in the dark sets back the dials that a cut pulse stepped" {
   input = """
     run 2027-01-08 06:00 for 15m
     supply 50mA
@@ -854,12 +819,10 @@ test "a visit in the dark sets back the dials that a cut pulse stepped" with sce
 
     """
 
-  with_tool(() => {
-    expect run_command("", input: input) == CommandResult { stdout }
-  })
+  expect run_tool(input) == CommandResult { stdout }
 }
 
-test "a visit in the middle of a hurry waits for the pulse to end" with scenarios {
+test "a visit in the middle of a hurry waits for the pulse to end" {
   input = """
     run 2027-01-08 06:00 for 30s
     supply 50mA
@@ -898,12 +861,10 @@ test "a visit in the middle of a hurry waits for the pulse to end" with scenario
 
     """
 
-  with_tool(() => {
-    expect run_command("--pulses", input: input) == CommandResult { stdout }
-  })
+  expect run_tool(input, "--pulses") == CommandResult { stdout }
 }
 
-test "a waiting line that a visit finds faulty is listed" with scenarios {
+test "a waiting line that a visit finds faulty is listed" {
   input = """
     run 2027-01-08 06:00 for 3h
     supply 100mA
@@ -935,13 +896,10 @@ test "a waiting line that a visit finds faulty is listed" with scenarios {
 
     """
 
-  with_tool(() => {
-    expect run_command("", input: input) == CommandResult { exit_code: 1, stdout }
-  })
+  expect run_tool(input) == CommandResult { exit_code: 1, stdout }
 }
 
-test "a line is listed with the first visit to find it faulty since it was signed off"
-    with scenarios {
+test "a line is listed with the first visit to find it faulty since it was signed off" {
   input = """
     run 2027-01-08 06:00 for 1h
     supply 100mA
@@ -1003,12 +961,10 @@ test "a line is listed with the first visit to find it faulty since it was signe
 
     """
 
-  with_tool(() => {
-    expect run_command("", input: input) == CommandResult { exit_code: 1, stdout }
-  })
+  expect run_tool(input) == CommandResult { exit_code: 1, stdout }
 }
 
-test "a visit's finding outlasts the fault, and gives way to a pulse's" with scenarios {
+test "a visit's finding outlasts the fault, and gives way to a pulse's" {
   input = """
     run 2027-01-08 06:00 for 10m
     supply 100mA
@@ -1059,12 +1015,10 @@ test "a visit's finding outlasts the fault, and gives way to a pulse's" with sce
 
     """
 
-  with_tool(() => {
-    expect run_command("", input: input) == CommandResult { exit_code: 1, stdout }
-  })
+  expect run_tool(input) == CommandResult { exit_code: 1, stdout }
 }
 
-test "signing off clears what an earlier visit found" with scenarios {
+test "signing off clears what an earlier visit found" {
   input = """
     run 2027-01-08 06:00 for 5m
     supply 100mA
@@ -1094,12 +1048,10 @@ test "signing off clears what an earlier visit found" with scenarios {
 
     """
 
-  with_tool(() => {
-    expect run_command("", input: input) == CommandResult { stdout }
-  })
+  expect run_tool(input) == CommandResult { stdout }
 }
 
-test "a worn memory that's replaced leaves the list, and the clocks go again" with scenarios {
+test "a worn memory that's replaced leaves the list, and the clocks go again" {
   input = """
     run 2027-01-08 06:00 for 14m
     supply 50mA
@@ -1133,12 +1085,10 @@ test "a worn memory that's replaced leaves the list, and the clocks go again" wi
 
     """
 
-  with_tool(() => {
-    expect run_command("", input: input) == CommandResult { stdout }
-  })
+  expect run_tool(input) == CommandResult { stdout }
 }
 
-test "the positions outlast a cut pulse, outages and a second replacement" with scenarios {
+test "the positions outlast a cut pulse, outages and a second replacement" {
   input = """
     run 2027-01-08 06:00 for 20m
     supply 50mA
@@ -1182,12 +1132,10 @@ test "the positions outlast a cut pulse, outages and a second replacement" with 
 
     """
 
-  with_tool(() => {
-    expect run_command("", input: input) == CommandResult { stdout }
-  })
+  expect run_tool(input) == CommandResult { stdout }
 }
 
-test "a new memory that wears out is listed with its own time" with scenarios {
+test "a new memory that wears out is listed with its own time" {
   input = """
     run 2027-01-08 06:00 for 30m
     supply 50mA
@@ -1231,22 +1179,18 @@ test "a new memory that wears out is listed with its own time" with scenarios {
 
     """
 
-  with_tool(() => {
-    expect run_command("", input: input) == CommandResult { exit_code: 1, stdout }
-  })
+  expect run_tool(input) == CommandResult { exit_code: 1, stdout }
 }
 
-test "a pace that's out of range, or given twice, is refused" with scenarios {
+test "a pace that's out of range, or given twice, is refused" {
   station = "run 2027-01-08 06:00 for 10m\nsupply 100mA\nline tower 45mA face\n"
-  with_tool(() => {
-    expect run_command("", input: station + "pace tower 61\n")
-      == refusal("line 4: expected 2 to 60 steps a minute, but found 61")
-    expect run_command("", input: station + "pace tower 12\npace tower 12\n")
-      == refusal("line 5: `pace tower` is given twice")
-  })
+  expect run_tool(station + "pace tower 61\n")
+    == refusal("line 4: expected 2 to 60 steps a minute, but found 61")
+  expect run_tool(station + "pace tower 12\npace tower 12\n")
+    == refusal("line 5: `pace tower` is given twice")
 }
 
-test "a tower catches up at its pace, while the platform hurries at full speed" with scenarios {
+test "a tower catches up at its pace, while the platform hurries at full speed" {
   input = """
     run 2027-01-08 06:00 for 3h
     supply 100mA
@@ -1286,13 +1230,10 @@ test "a tower catches up at its pace, while the platform hurries at full speed" 
 
     """
 
-  with_tool(() => {
-    expect run_command("", input: input) == CommandResult { stdout }
-  })
+  expect run_tool(input) == CommandResult { stdout }
 }
 
-test "the paces that are below the rate are named, in the order that their lines were declared"
-    with scenarios {
+test "the paces that are below the rate are named, in the order that their lines were declared" {
   input = """
     run 2027-01-08 06:00 for 10m
     supply 100mA
@@ -1336,12 +1277,10 @@ test "the paces that are below the rate are named, in the order that their lines
 
     """
 
-  with_tool(() => {
-    expect run_command("", input: input) == CommandResult { stdout }
-  })
+  expect run_tool(input) == CommandResult { stdout }
 }
 
-test "a pace of 7 steps in beats 0, 8, 16, 24, 32, 40 and 48 of 57" with scenarios {
+test "a pace of 7 steps in beats 0, 8, 16, 24, 32, 40 and 48 of 57" {
   input = """
     run 2027-01-08 06:00 for 90s
     supply 100mA
@@ -1390,12 +1329,10 @@ test "a pace of 7 steps in beats 0, 8, 16, 24, 32, 40 and 48 of 57" with scenari
 
     """
 
-  with_tool(() => {
-    expect run_command("--pulses", input: input) == CommandResult { stdout }
-  })
+  expect run_tool(input, "--pulses") == CommandResult { stdout }
 }
 
-test "a line with no beat left in this minute is right in the next" with scenarios {
+test "a line with no beat left in this minute is right in the next" {
   input = """
     run 2027-01-08 06:00 for 190s
     supply 100mA
@@ -1432,12 +1369,10 @@ test "a line with no beat left in this minute is right in the next" with scenari
 
     """
 
-  with_tool(() => {
-    expect run_command("--pulses", input: input) == CommandResult { stdout }
-  })
+  expect run_tool(input, "--pulses") == CommandResult { stdout }
 }
 
-test "a cut step is repeated at once, whatever the pace" with scenarios {
+test "a cut step is repeated at once, whatever the pace" {
   input = """
     run 2027-01-08 06:00 for 70s
     supply 100mA
@@ -1477,12 +1412,10 @@ test "a cut step is repeated at once, whatever the pace" with scenarios {
 
     """
 
-  with_tool(() => {
-    expect run_command("--pulses", input: input) == CommandResult { stdout }
-  })
+  expect run_tool(input, "--pulses") == CommandResult { stdout }
 }
 
-test "a shorted line is tried each minute, and then catches up at its pace" with scenarios {
+test "a shorted line is tried each minute, and then catches up at its pace" {
   input = """
     run 2027-01-08 06:00 for 20m
     supply 100mA
@@ -1516,7 +1449,5 @@ test "a shorted line is tried each minute, and then catches up at its pace" with
 
     """
 
-  with_tool(() => {
-    expect run_command("", input: input) == CommandResult { stdout }
-  })
+  expect run_tool(input) == CommandResult { stdout }
 }
