@@ -1,3 +1,5 @@
+import ./mishaps { six }
+
 type StoppedTimer {}
 
 StoppedTimer is Timer {
@@ -7,7 +9,6 @@ StoppedTimer is Timer {
 
 with Timer = StoppedTimer {}
 
-const six = Moment.epoch() + 6h
 const first_beat = Beat { number: 0, per_minute: 30 }
 const second_beat = Beat { number: 1, per_minute: 30 }
 

@@ -1,8 +1,8 @@
 // These tests run the real main on a simulated machine.
 import server/scenarios { CommandResult, run_command, start_command }
 import ./mishaps {
-  Call, Calls, Harm, Log, Mishap, Mishaps, Track, expected_visits, last_sign_off, lines, script,
-  six, spoiler,
+  Call, Calls, Harm, Log, Mishap, Mishaps, ShortLife, Track, expected_visits, last_sign_off, lines,
+  moment_text, script, six, spoiler,
 }
 
 const storm: Str = embed "../examples/storm.txt"
@@ -478,11 +478,6 @@ test "a worn memory alone gives exit 1, and is listed with when it first failed"
   expect run_tool(input) == CommandResult { exit_code: 1, stdout }
 }
 
-fn moment_text(moment: Moment) -> Text {
-  "1970-01-01 06:{(moment.seconds() / 60 % 60).zero_pad(2)}:"
-    + "{(moment.seconds() % 60).zero_pad(2)}.{(moment.ms() % 1000).zero_pad(3)}"
-}
-
 // Works out a line's part of the inspection list from the mishaps, and not from what the master
 // saw.
 fn expected_entries(
@@ -615,8 +610,6 @@ test "a fault that returns just after a visit is listed afresh" {
   call = Call { track: :up, minute: 1, offset: each(2000, 2001, 2199, 2200) }
   expect_exact_list(mishaps, calls: [call])
 }
-
-type ShortLife = Int where 1 <= it <= 5
 
 test "a memory that wears out is listed first, with or without faults, outages and visits" (
   mishaps: Mishaps,

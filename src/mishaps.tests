@@ -25,9 +25,15 @@ pub Log is Logbook {
 pub type Minute = Int where 0 <= it < 4
 pub type Offset = Int where 0 <= it < 2400
 
-fn start_text(minute: Int, offset: Offset) -> Text {
-  "@ 06:0{minute}:0{offset / 1000}.{(offset % 1000).zero_pad(3)}"
+// Writes a moment of the first day as a scenario or the log would, without using the log's code.
+pub fn moment_text(moment: Moment) -> Text {
+  seconds = moment.seconds()
+  clock = [seconds / 3600, seconds / 60 % 60, seconds % 60].map(unit => unit.zero_pad(2))
+  "1970-01-01 {clock.join(":")}.{(moment.ms() % 1000).zero_pad(3)}"
 }
+
+// Writes the moment that's this many minutes and milliseconds after six.
+pub fn start_text(minute: Int, ms: Int) -> Text { moment_text(six + 1m * minute + 1ms * ms) }
 
 pub fn span_text(from: (Minute, Offset), length: (Minute, Offset)) -> Text {
   "{start_text(from.0, from.1)} for {length.0 * 60_000 + length.1 + 1}ms"
@@ -96,6 +102,9 @@ pub fn Log.pulses(self, track: Track) -> List<Sent> {
 
   pulses
 }
+
+// How many writes each byte takes, in a memory that wears out within a few minutes.
+pub type ShortLife = Int where 1 <= it <= 5
 
 // A call for the lineman, which may come after the last mishap is over.
 pub type CallMinute = Int where 0 <= it < 8

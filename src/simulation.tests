@@ -3,8 +3,8 @@ import ./current { Fault, Milliamps }
 import ./dial { Pace }
 import ./hardware { Pulse }
 import ./mishaps {
-  Call, Calls, Harm, Log, Minute, Mishap, Mishaps, Offset, Track, Visited, expected_visits,
-  last_sign_off, lines, script, six, span_text, spoiler,
+  Call, Calls, Harm, Log, Minute, Mishap, Mishaps, Offset, ShortLife, Track, Visited,
+  expected_visits, last_sign_off, lines, script, six, span_text, spoiler, start_text,
 }
 import ./wire { Adjustment }
 
@@ -48,8 +48,7 @@ test "with no troubles, each minute costs one pulse for each line and one save" 
 test "the power may fail in any millisecond of a beat, and no clock gains or loses" {
   length = each("1ms", "3m")
   for ms in 0..1100 {
-    cut = "06:01:0{ms / 1000}.{(ms % 1000).zero_pad(3)}"
-    run = outcome("6m", "outage @ {cut} for {length}")
+    run = outcome("6m", "outage {start_text(1, ms)} for {length}")
     expect run.all_show(366) and run.faults(0) == []
   }
 }
@@ -110,11 +109,7 @@ test "when the memory wears out, the clocks stop where it says, even after an ou
 
 test "an outage in every save for five hours doesn't wear out one part of the memory" {
   // The power is back two seconds before each minute, and fails again in its save's first byte.
-  outages = List.filled_by(300, index => {
-    minute = 361 + index
-    "outage @ {(minute / 60).zero_pad(2)}:{(minute % 60).zero_pad(2)}:00.002 for 57.998s"
-  })
-
+  outages = List.filled_by(300, index => "outage {start_text(1 + index, 2)} for 57.998s")
   run = outcome("6h", "memory 330 bytes 100 writes\n{outages.join("\n")}")
   expect run.all_show(0)
   expect run.log.entries.count(((_, event)) => event == :power_failed) == 300
@@ -501,8 +496,8 @@ test "however long saves take, a line keeps to its pace, and its log is true" (
 }
 
 // Returns when a visit to `up` at this time sets the dial that's left behind in the first minutes.
-fn time_of_visit(clock: Str, troubles: Str = "") -> Duration? {
-  run = outcome("5m", "unplug up a @ 06:00:30 for 2m\nvisit up @ {clock}\n{troubles}")
+fn time_of_visit(given: Str, troubles: Str = "") -> Duration? {
+  run = outcome("5m", "unplug up a @ 06:00:30 for 2m\nvisit up {given}\n{troubles}")
   run.events(0).first_where(((_, event)) => event is :dial_set(_)).map(((time, _)) => time - six)
 }
 
@@ -510,18 +505,18 @@ test "a visit waits for a pulse on its own line, and not for a save or another l
   // The save ends at 44 ms, and the pulse on `down` at 544 ms.
   for ms in 0..1100 {
     expected = if 544 <= ms < 1044 { 1044 } else { ms }
-    expect time_of_visit("06:04:0{ms / 1000}.{(ms % 1000).zero_pad(3)}") == 4m + 1ms * expected
+    expect time_of_visit(start_text(4, ms)) == 4m + 1ms * expected
   }
 }
 
 test "a visit that waits for a pulse is made when that's cut, and needs no power" {
   outage = "outage @ 06:04:00.700 for 1h"
-  expect time_of_visit("06:04:00.600", outage) == 4m + 700ms
-  expect time_of_visit("06:05", outage) == 5m
+  expect time_of_visit("@ 06:04:00.600", outage) == 4m + 700ms
+  expect time_of_visit("@ 06:05", outage) == 5m
 }
 
 test "a visit at the very end of a run is made, even if it has to wait for a pulse" {
-  expect time_of_visit("06:05") == 5m
+  expect time_of_visit("@ 06:05") == 5m
 
   run = outcome("240.6s", "unplug up a @ 06:00:30 for 2m\nvisit up @ 06:04:00.600")
   expect run.all_show(364)
@@ -644,18 +639,13 @@ test "a memory is replaced from the run's start to its end, once for each statem
   expect run.station.chip.worst_wear() == 0
 }
 
-type ShortLife = Int where 1 <= it <= 5
-
 test "however memories wear out and are replaced, no dial is lost" (
   mishaps: Mishaps,
   calls: Calls,
   writes: ShortLife,
 ) {
   // A memory lasts for two saves or more, so a new one every few seconds lets the lines catch up.
-  spares = List.filled_by(60, index => {
-    "replace memory @ 06:{(8 + index / 12).zero_pad(2)}:{(index % 12 * 5).zero_pad(2)} for 1s"
-  })
-
+  spares = List.filled_by(60, index => "replace memory {start_text(8, index * 5000)} for 1s")
   statements = "memory 22 bytes {writes} writes\n{spares.join("\n")}"
   run = outcome("13m30s", "{statements}\n{script(mishaps, calls)}")
   run.expect_no_dial_lost(mishaps, expected_visits(mishaps, calls, run.log), 373)
@@ -717,7 +707,7 @@ test "a step that's cut, and repeated in the next minute, counts against that mi
   track = each(Track.all)
   back = each(59_000, 60_000, 60_001, 88_000)
   for ms in 29_470..30_570 by 10 {
-    outage = "outage @ 06:01:{ms / 1000}.{(ms % 1000).zero_pad(3)} for {back - ms}ms"
+    outage = "outage {start_text(1, ms)} for {back - ms}ms"
     expect most_steps([2; 3], outage, track, 4) == 2
   }
 }

@@ -1,4 +1,4 @@
-const six = Moment.epoch() + 6h
+import ./mishaps { six }
 
 const both_lines = [
   Pulse { line: 0, polarity: :negative, limit: 30 },
