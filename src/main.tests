@@ -591,11 +591,7 @@ test "a line whose last visit found it faulty is listed, and one that never had 
       expect is_listed and result.exit_code == 1
     }
 
-    had_fault = mishaps.any(mishap => {
-      mishap.harm is :short(on) | :open(on) | :unplug(on, _) and on == track
-    })
-
-    if not had_fault { expect not is_listed }
+    if not mishaps.any(mishap => mishap.is_fault_of(track)) { expect not is_listed }
   }
 }
 

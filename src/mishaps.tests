@@ -62,6 +62,16 @@ pub fn Mishap.text(self) -> Text {
   "{what} {span_text(@from, @length)}"
 }
 
+// Whether this is a fault of the line, and not an outage or a fault of another.
+pub fn Mishap.is_fault_of(self, track: Track) -> Bool {
+  @harm is :short(on) | :open(on) | :unplug(on, _) and on == track
+}
+
+// Whether this takes out the dial at this place on the line.
+pub fn Mishap.unplugs(self, track: Track, place: Int) -> Bool {
+  @harm is :unplug(on, at) and (on, at % track.dials.size) == (track, place)
+}
+
 pub fn Mishap.start(self) -> Moment { six + 1m * @from.0 + 1ms * @from.1 }
 pub fn Mishap.end(self) -> Moment { @start() + 1m * @length.0 + 1ms * (@length.1 + 1) }
 

@@ -3,8 +3,8 @@ import ./current { Fault, Milliamps }
 import ./dial { Pace }
 import ./hardware { Pulse }
 import ./mishaps {
-  Call, Calls, Harm, Log, Minute, Mishap, Mishaps, Offset, ShortLife, Track, Visited,
-  expected_visits, last_sign_off, lines, script, six, span_text, spoiler, start_text,
+  Call, Calls, Harm, Log, Mishap, Mishaps, Offset, ShortLife, Track, Visited, expected_visits,
+  last_sign_off, lines, script, six, span_text, spoiler, start_text,
 }
 import ./wire { Adjustment }
 
@@ -143,46 +143,32 @@ test "a step that a slow save puts off until the next minute isn't called right"
   expect time.round_down(1m) == six + 114h + 1m and event == :right(1)
 }
 
-type Trouble =
-  | outage
-  | replacement
-  | short_up
-  | short_down
-  | open_down
-  | open_hall
-  | unplug_a
-  | unplug_f
-
-data Incident { trouble: Trouble, from: (Minute, Offset), length: (Minute, Offset) }
-type Incidents = List<Incident> where it.size <= 12
-
-table statement(trouble: Trouble) -> Str {
-  :outage      => "outage"
-  :replacement => "replace memory"
-  :short_up    => "short up"
-  :short_down  => "short down"
-  :open_down   => "open down"
-  :open_hall   => "open hall"
-  :unplug_a    => "unplug up a"
-  :unplug_f    => "unplug down f"
-}
-
-fn Incident.text(self) -> Text { "{statement(@trouble)} {span_text(@from, @length)}" }
-
 test "after any troubles, each dial is right unless it was unplugged and reported" (
-  incidents: Incidents,
+  mishaps: Mishaps,
   hands: dial.Position,
 ) {
-  troubles = incidents.map(incident => incident.text()).join("\n")
-  run = outcome("30m", "memory 22 bytes 9999 writes\nhands down {dial.text(hands)}\n{troubles}")
-  had = Set.of(incidents.map(incident => incident.trouble))
+  statements = "memory 22 bytes 9999 writes\nhands down {dial.text(hands)}"
+  run = outcome("30m", "{statements}\n{script(mishaps, [])}")
+  for track in Track.all {
+    faults = run.faults(Int(track))
+    expect mishaps.any(mishap => mishap.is_fault_of(track)) or faults == []
 
-  [a, b, c, d, e, f, g] = run.dials() else panic("expected seven dials")
-  expect [b, c, d, e, g] == [390; 5]
-  expect a == 390 or (had.has(:unplug_a) and run.faults(0).has(:faulty(:missing(1), 30)))
-  expect f == 390 or (had.has(:unplug_f) and run.faults(1).has(:faulty(:missing(1), 20)))
-  expect had.has(:open_hall) or run.faults(2) == []
-  expect run.station.peak_current <= 80
+    // No more clocks can be missing than were ever out, and the current is that of the rest.
+    clocks = run.station.wires[Int(track)].clocks
+    was_out = List.filled_by(clocks.size, place => mishaps.any(one => one.unplugs(track, place)))
+    is_reported = faults.any(event => {
+      event is :faulty(:missing(count), drawn)
+        and count <= was_out.count(is_out => is_out)
+        and count < clocks.size
+        and drawn == (clocks.size - count) * track.coil
+    })
+
+    for place, clock in clocks {
+      expect clock.hands == 390 or (was_out[place] and is_reported)
+    }
+  }
+
+  expect run.dials().size == 7 and run.station.peak_current <= 80
 }
 
 // Expects each line's reports to be just the changes in what spoils its whole pulses.
@@ -556,12 +542,7 @@ fn Outcome.expect_no_dial_lost(self, mishaps: [Mishap], visits: [Visited], right
     })
 
     for place, clock in @station.wires[Int(track)].clocks {
-      was_out = mishaps.any(mishap => {
-        mishap.harm is :unplug(on, at)
-          and (on, at % track.dials.size) == (track, place)
-          and mishap.end() > last_visit
-      })
-
+      was_out = mishaps.any(mishap => mishap.unplugs(track, place) and mishap.end() > last_visit)
       expect clock.hands == right or (was_out and is_listed)
     }
   }
