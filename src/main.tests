@@ -1,8 +1,8 @@
 // These tests run the real main on a simulated machine.
 import server/scenarios { CommandResult, run_command, start_command }
 import ./mishaps {
-  Call, Calls, Harm, Log, Mishap, Mishaps, ShortLife, Track, expected_visits, last_sign_off, lines,
-  moment_text, script, six, spoiler,
+  Call, Calls, Harm, Mishap, Mishaps, ShortLife, Track, expected_visits, last_sign_off, moment_text,
+  script, six, spoiler, three_lines,
 }
 
 const storm: Str = embed "../examples/storm.txt"
@@ -516,15 +516,12 @@ fn expect_list(input: Str, list: Str) {
 }
 
 fn ten_minutes(mishaps: [Mishap], statements: Str, calls: [Call]) -> Text {
-  troubles = script(mishaps, calls)
-  "run @ 06:00 for 10m\n{lines}\n{statements}\n{troubles}".replace("@", "1970-01-01")
+  three_lines("10m", "{statements}\n{script(mishaps, calls)}")
 }
 
 fn expect_exact_list(mishaps: [Mishap], statements: Str = "", calls: [Call] = []) {
   input = ten_minutes(mishaps, statements, calls)
-  given = scenario.parse(input)
-  var log = Log {}
-  _ = with Logbook = edit log { simulation.run(given, simulation.install(given)) }
+  log = simulation.outcome_of(input).log
 
   var list = ""
   fitted = mishaps.filter(mishap => mishap.harm == :replacement).map(mishap => mishap.end()).max()

@@ -3,7 +3,7 @@ import ./current { Fault }
 import ./logbook { Event, Logbook }
 
 // The supply drives `down` first, and then `up` and `hall` together.
-pub const lines = """
+const lines = """
   supply 80mA
   line up 10mA a b c d
   line down 20mA e f
@@ -11,6 +11,16 @@ pub const lines = """
   """
 
 pub const six = Moment.epoch() + 6h
+
+// Returns a scenario that runs from six o'clock. An @ in the statements stands for the date.
+pub fn from_six(length: Str, statements: Str) -> Text {
+  "run @ 06:00 for {length}\n{statements}".replace("@", "1970-01-01")
+}
+
+// The same, with the supply and the three lines already declared.
+pub fn three_lines(length: Str, statements: Str) -> Text {
+  from_six(length, "{lines}\n{statements}")
+}
 
 pub data Log { entries: List<(Moment, Event)> = [] }
 
@@ -122,7 +132,7 @@ pub data Call { track: Track, minute: CallMinute, offset: Offset }
 pub type Calls = List<Call> where it.size <= 8
 
 // Returns the statements for these mishaps and calls.
-pub fn script(mishaps: [Mishap], calls: [Call]) -> Text {
+pub fn script(mishaps: [Mishap], calls: [Call] = []) -> Text {
   visits = calls.map(call => "visit {call.track.name} {start_text(call.minute, call.offset)}")
   (mishaps.map(mishap => mishap.text()) + visits).join("\n")
 }

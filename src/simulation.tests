@@ -4,21 +4,22 @@ import ./dial { Pace }
 import ./hardware { Pulse }
 import ./mishaps {
   Call, Calls, Harm, Log, Mishap, Mishaps, Offset, ShortLife, Track, Visited, expected_visits,
-  last_sign_off, lines, script, six, span_text, spoiler, start_text,
+  last_sign_off, from_six, script, six, span_text, spoiler, start_text, three_lines,
 }
 import ./wire { Adjustment }
 
-data Outcome { station: Station, log: Log }
+pub data Outcome { station: Station, log: Log }
 
-// Runs the three lines from six o'clock.
-fn outcome(length: Str, troubles: Str) -> Outcome { run_from_six(length, "{lines}\n{troubles}") }
-
-// An @ in the statements stands for the date.
-fn run_from_six(length: Str, statements: Str) -> Outcome {
-  given = scenario.parse("run @ 06:00 for {length}\n{statements}".replace("@", "1970-01-01"))
+// Runs a whole scenario, and keeps its log in place of printing it.
+pub fn outcome_of(input: Str) -> Outcome {
+  given = scenario.parse(input)
   var log = Log {}
   station = with Logbook = edit log { run(given, install(given)) }
   Outcome { station, log }
+}
+
+fn run_three_lines(length: Str, statements: Str) -> Outcome {
+  outcome_of(three_lines(length, statements))
 }
 
 fn Outcome.dials(self) -> List<Int> {
@@ -38,7 +39,7 @@ fn Outcome.faults(self, line: Int) -> List<LineEvent> {
 }
 
 test "with no troubles, each minute costs one pulse for each line and one save" {
-  day = outcome("24h", "memory 110 bytes 1000 writes")
+  day = run_three_lines("24h", "memory 110 bytes 1000 writes")
   expect day.all_show(360) and day.faults(each(0..3)) == []
   expect day.events(0).count(((_, event)) => event is :pulsed(_, _)) == 1 + 1440
   expect day.station.chip.worst_wear() == 1440 / 10
@@ -48,13 +49,13 @@ test "with no troubles, each minute costs one pulse for each line and one save" 
 test "the power may fail in any millisecond of a beat, and no clock gains or loses" {
   length = each("1ms", "3m")
   for ms in 0..1100 {
-    run = outcome("6m", "outage {start_text(1, ms)} for {length}")
+    run = run_three_lines("6m", "outage {start_text(1, ms)} for {length}")
     expect run.all_show(366) and run.faults(0) == []
   }
 }
 
 test "a repeated pulse has the same polarity, and may itself be cut" {
-  run = outcome("5m", "outage @ 06:01:00.200 for 59.8s\noutage @ 06:02:00.270 for 59.73s")
+  run = run_three_lines("5m", "outage @ 06:01:00.200 for 59.8s\noutage @ 06:02:00.270 for 59.73s")
   polarities =
     run.events(1).filter_map(((_, event)) => if event is :pulsed(sign, _) { sign } else { none })
   expect polarities
@@ -63,7 +64,7 @@ test "a repeated pulse has the same polarity, and may itself be cut" {
 }
 
 test "each line hurries or waits for itself, and is right in the minute that it promised" {
-  run = outcome("40m", "hands up 5:00\nhands down 6:10\nhands hall 6:14")
+  run = run_three_lines("40m", "hands up 5:00\nhands down 6:10\nhands hall 6:14")
   expect run.all_show(400)
   for (line, plan, right) in [
     (0, LineEvent.hurrying(300, 60, six + 1m), 361),
@@ -77,13 +78,13 @@ test "each line hurries or waits for itself, and is right in the minute that it 
 }
 
 test "an outage of nearly twelve hours is waited out, with no steps" {
-  run = outcome("12h", "outage @ 06:00:30 for 11h55m")
+  run = run_three_lines("12h", "outage @ 06:00:30 for 11h55m")
   expect run.all_show(360)
   expect run.events(0).count(((_, event)) => event is :pulsed(_, _)) == 2
 }
 
 test "lines catch up after a short and a break, which don't disturb their neighbor" {
-  run = outcome("1h", "short up @ 06:05 for 30m\nopen down @ 06:10:00.300 for 7m")
+  run = run_three_lines("1h", "short up @ 06:05 for 30m\nopen down @ 06:10:00.300 for 7m")
   expect run.all_show(420)
   expect run.faults(0) == [:faulty(:short, 50), :healthy]
   expect run.faults(1) == [:faulty(:open, 0), :healthy]
@@ -91,18 +92,21 @@ test "lines catch up after a short and a break, which don't disturb their neighb
 }
 
 test "with every line shorted, the supply is at its limit and no further" {
-  run = outcome("5m", ["up", "down", "hall"].map(name => "short {name} @ 06:00 for 1h").join("\n"))
+  run = run_three_lines(
+    "5m",
+    ["up", "down", "hall"].map(name => "short {name} @ 06:00 for 1h").join("\n"),
+  )
   expect run.station.peak_current == 80 and run.all_show(360)
 }
 
 test "an unplugged clock is reported, and only it falls behind" {
-  run = outcome("1h", "unplug up c @ 06:10:30 for 4m")
+  run = run_three_lines("1h", "unplug up c @ 06:10:30 for 4m")
   expect run.dials() == [420, 420, 416, 420, 420, 420, 420]
   expect run.faults(0) == [:faulty(:missing(1), 30), :healthy]
 }
 
 test "when the memory wears out, the clocks stop where it says, even after an outage" {
-  run = outcome("72h", "memory 33 bytes 10 writes\noutage @ 08:00 for 1h")
+  run = run_three_lines("72h", "memory 33 bytes 10 writes\noutage @ 08:00 for 1h")
   expect run.all_show(390)
   expect run.log.entries.count(((_, event)) => event == :memory_worn_out) == 2
 }
@@ -110,7 +114,7 @@ test "when the memory wears out, the clocks stop where it says, even after an ou
 test "an outage in every save for five hours doesn't wear out one part of the memory" {
   // The power is back two seconds before each minute, and fails again in its save's first byte.
   outages = List.filled_by(300, index => "outage {start_text(1 + index, 2)} for 57.998s")
-  run = outcome("6h", "memory 330 bytes 100 writes\n{outages.join("\n")}")
+  run = run_three_lines("6h", "memory 330 bytes 100 writes\n{outages.join("\n")}")
   expect run.all_show(0)
   expect run.log.entries.count(((_, event)) => event == :power_failed) == 300
 
@@ -119,7 +123,10 @@ test "an outage in every save for five hours doesn't wear out one part of the me
 }
 
 test "the last beat is finished, though an outage or a short comes just after the run" {
-  run = outcome("1h", each("outage @ 07:00:00.010 for 3m", "short up @ 07:00:00.700 for 3m"))
+  run = run_three_lines(
+    "1h",
+    each("outage @ 07:00:00.010 for 3m", "short up @ 07:00:00.700 for 3m"),
+  )
   expect run.all_show(420) and run.faults(0) == []
 }
 
@@ -128,7 +135,7 @@ test "a line that loses a beat to a slow save gives a new time" {
   // first.
   crowd = List.filled_by(59, index => "line l{index} 10mA a").join("\n")
   troubles = "hands l0 1:00\noutage @ 07:40:00.002 for 1s"
-  run = run_from_six("6h", "supply 20mA\nmemory 65536 bytes 1 writes\n{crowd}\n{troubles}")
+  run = outcome_of(from_six("6h", "supply 20mA\nmemory 65536 bytes 1 writes\n{crowd}\n{troubles}"))
   news = run.events(0).map(((_, event)) => event).filter(event => event is not :pulsed(_, _))
   expect news.last() == :right(662)
   expect news[news.size - 2] is :hurrying(_, _, until) and until == six + 5h + 2m
@@ -137,7 +144,7 @@ test "a line that loses a beat to a slow save gives a new time" {
 test "a step that a slow save puts off until the next minute isn't called right" {
   // Most slots are worn by then, and the save at 00:00:57 takes ten seconds to pass over them.
   troubles = "memory 65536 bytes 1 writes\noutage 1970-01-06 00:00:00.002 for 55s"
-  run = run_from_six("115h", "supply 20mA\nline up 10mA a\n{troubles}")
+  run = outcome_of(from_six("115h", "supply 20mA\nline up 10mA a\n{troubles}"))
   (time, event) = run.events(0).last_where(((_, event)) => event is :right(_))
     else panic("the line was never right")
   expect time.round_down(1m) == six + 114h + 1m and event == :right(1)
@@ -148,7 +155,7 @@ test "after any troubles, each dial is right unless it was unplugged and reporte
   hands: dial.Position,
 ) {
   statements = "memory 22 bytes 9999 writes\nhands down {dial.text(hands)}"
-  run = outcome("30m", "{statements}\n{script(mishaps, [])}")
+  run = run_three_lines("30m", "{statements}\n{script(mishaps)}")
   for track in Track.all {
     faults = run.faults(Int(track))
     expect mishaps.any(mishap => mishap.is_fault_of(track)) or faults == []
@@ -173,7 +180,7 @@ test "after any troubles, each dial is right unless it was unplugged and reporte
 
 // Expects each line's reports to be just the changes in what spoils its whole pulses.
 fn expect_exact_reports(mishaps: [Mishap]) {
-  run = outcome("10m", mishaps.map(mishap => mishap.text()).join("\n"))
+  run = run_three_lines("10m", script(mishaps))
   for track in Track.all {
     var expected = List<(Moment, Fault?)>()
     var reported = List<(Moment, Fault?)>()
@@ -205,8 +212,8 @@ test "what begins after the end of a run changes nothing in it" (mishaps: Mishap
   // The run ends in or soon after the first beat of its third minute.
   length = "{120_000 + end}ms"
   in_time = mishaps.filter(mishap => mishap.from <= (2, end))
-  whole = outcome(length, mishaps.map(mishap => mishap.text()).join("\n"))
-  trimmed = outcome(length, in_time.map(mishap => mishap.text()).join("\n"))
+  whole = run_three_lines(length, script(mishaps))
+  trimmed = run_three_lines(length, script(in_time))
   expect whole.log == trimmed.log and whole.dials() == trimmed.dials()
 }
 
@@ -226,11 +233,11 @@ test "a fault that meets only a cut pulse isn't reported, and one that meets its
   )
 
   cut = "outage @ 06:02:00.900 for 5s"
-  brief = outcome("10m", "{cut}\n{trouble} @ 06:02 for 1s")
+  brief = run_three_lines("10m", "{cut}\n{trouble} @ 06:02 for 1s")
   expect brief.events(0).any(((_, event)) => event is :interrupted(_, _))
   expect brief.faults(0) == [] and brief.all_show(370)
 
-  lasting = outcome("10m", "{cut}\n{trouble} @ 06:02 for 10s")
+  lasting = run_three_lines("10m", "{cut}\n{trouble} @ 06:02 for 10s")
   expect lasting.faults(0) == [report, :healthy]
 }
 
@@ -238,7 +245,10 @@ test "a line that's left alone is right in the minute that its plan gave" (
   hands: dial.Position,
   power_on: u16,
 ) {
-  run = outcome("20m", "hands up {dial.text(hands)}\noutage @ 06:00 for {Int(power_on) + 1}ms")
+  run = run_three_lines(
+    "20m",
+    "hands up {dial.text(hands)}\noutage @ 06:00 for {Int(power_on) + 1}ms",
+  )
   (right_at, _) = run.events(0).first_where(((_, event)) => event is :right(_))
     else panic("the line was never right")
 
@@ -332,7 +342,7 @@ test "at a slow rate, each line catches up the sooner way, in the very beats tha
   }
 
   minutes = 720 / rate + 10
-  run = run_from_six("{minutes}m", statements)
+  run = outcome_of(from_six("{minutes}m", statements))
   expect run.all_show((360 + minutes) % 720)
   for index, actual in run.catch_ups(rate) {
     expect actual == best_catch_up(hands[index], rate, repeat_beat, minutes)
@@ -354,7 +364,7 @@ fn expect_best_catch_ups(paces: [Pace; 3], lags: [Behind; 3], repeat_beat: Repea
     statements.add("\nhands {track.name} {dial.text(hands[Int(track)])}")
   }
 
-  run = outcome("370m", statements)
+  run = run_three_lines("370m", statements)
   expect run.all_show(10)
   for index, actual in run.catch_ups(57) {
     expect actual == best_catch_up(hands[index], 57, repeat_beat, 370, paces[index])
@@ -376,9 +386,9 @@ test "at every pace, a line changes from hurrying to waiting at just the right l
 }
 
 test "a pace that's as high as the rate changes nothing" (mishaps: Mishaps, hands: dial.Position) {
-  statements = "hands up {dial.text(hands)}\n{script(mishaps, [])}"
-  expect outcome("10m", "{pace_text([57, 58, 60])}\n{statements}").log
-    == outcome("10m", statements).log
+  statements = "hands up {dial.text(hands)}\n{script(mishaps)}"
+  expect run_three_lines("10m", "{pace_text([57, 58, 60])}\n{statements}").log
+    == run_three_lines("10m", statements).log
 }
 
 // A station whose EEPROM stalls before its first writes, so that a save can take any time at all.
@@ -442,7 +452,7 @@ fn sluggish_outcome(
   paces: Str = "",
 ) -> Outcome {
   hands = "hands up {dial.text(360 + up)}\nhands down {dial.text(360 + down)}"
-  given = scenario.parse("run 1970-01-01 06:00 for 1h\n{lines}\n{hands}\n{paces}")
+  given = scenario.parse(three_lines("1h", "{hands}\n{paces}"))
   var slow = Sluggish { station: Station(given), stalls: stall_ms.map(ms => 1ms * Int(ms)) }
   var log = Log {}
   with Logbook = edit log {
@@ -483,7 +493,7 @@ test "however long saves take, a line keeps to its pace, and its log is true" (
 
 // Returns when a visit to `up` at this time sets the dial that's left behind in the first minutes.
 fn time_of_visit(given: Str, troubles: Str = "") -> Duration? {
-  run = outcome("5m", "unplug up a @ 06:00:30 for 2m\nvisit up {given}\n{troubles}")
+  run = run_three_lines("5m", "unplug up a @ 06:00:30 for 2m\nvisit up {given}\n{troubles}")
   run.events(0).first_where(((_, event)) => event is :dial_set(_)).map(((time, _)) => time - six)
 }
 
@@ -504,7 +514,7 @@ test "a visit that waits for a pulse is made when that's cut, and needs no power
 test "a visit at the very end of a run is made, even if it has to wait for a pulse" {
   expect time_of_visit("@ 06:05") == 5m
 
-  run = outcome("240.6s", "unplug up a @ 06:00:30 for 2m\nvisit up @ 06:04:00.600")
+  run = run_three_lines("240.6s", "unplug up a @ 06:00:30 for 2m\nvisit up @ 06:04:00.600")
   expect run.all_show(364)
 }
 
@@ -549,8 +559,8 @@ fn Outcome.expect_no_dial_lost(self, mishaps: [Mishap], visits: [Visited], right
 }
 
 fn expect_good_visits(mishaps: [Mishap], calls: [Call]) {
-  run = outcome("10m", script(mishaps, calls))
-  unvisited = outcome("10m", script(mishaps, []))
+  run = run_three_lines("10m", script(mishaps, calls))
+  unvisited = run_three_lines("10m", script(mishaps))
   visits = expected_visits(mishaps, calls, unvisited.log)
   run.expect_visits(visits, unvisited)
   run.expect_no_dial_lost(mishaps, visits, 370)
@@ -590,8 +600,8 @@ test "a replacement in any millisecond of a beat goes on from where an outage wo
   memory = each("memory 1024 bytes 100 writes", "memory 22 bytes 1 writes")
   for ms in 0..1100 {
     span = span_text((3, ms), (0, 999))
-    replaced = outcome("4m30s", "{memory}\nreplace memory {span}")
-    expect replaced.restarts() == outcome("4m30s", "{memory}\noutage {span}").restarts()
+    replaced = run_three_lines("4m30s", "{memory}\nreplace memory {span}")
+    expect replaced.restarts() == run_three_lines("4m30s", "{memory}\noutage {span}").restarts()
     expect replaced.all_show(364)
   }
 }
@@ -599,7 +609,7 @@ test "a replacement in any millisecond of a beat goes on from where an outage wo
 test "the positions outlast a cut in a new memory's first save, and another replacement" {
   interruption = each("outage", "replace memory")
   for ms in 0..60 {
-    run = outcome(
+    run = run_three_lines(
       "10m",
       "replace memory @ 06:02:30 for 1s\n{interruption} {span_text((3, ms), (1, 0))}",
     )
@@ -608,14 +618,14 @@ test "the positions outlast a cut in a new memory's first save, and another repl
 }
 
 test "a memory is replaced from the run's start to its end, once for each statement" {
-  expect outcome("10m", "replace memory @ 05:00 for 3599999ms").replacements() == []
-  expect outcome("10m", "replace memory @ 05:00 for 1h").replacements() == [(0s, 0)]
-  expect outcome("10m", "replace memory @ 06:09 for 1m").replacements() == [(10m, 1)]
-  expect outcome("10m", "replace memory @ 06:09 for 60001ms").replacements() == []
+  expect run_three_lines("10m", "replace memory @ 05:00 for 3599999ms").replacements() == []
+  expect run_three_lines("10m", "replace memory @ 05:00 for 1h").replacements() == [(0s, 0)]
+  expect run_three_lines("10m", "replace memory @ 06:09 for 1m").replacements() == [(10m, 1)]
+  expect run_three_lines("10m", "replace memory @ 06:09 for 60001ms").replacements() == []
 
   // The power doesn't come back for these, which are given out of order.
   dark = "outage @ 06:01:30 for 1h\n" + "replace memory @ 06:07 for 1m\n".repeat(2)
-  run = outcome("10m", "{dark}replace memory @ 06:03 for 1m")
+  run = run_three_lines("10m", "{dark}replace memory @ 06:03 for 1m")
   expect run.replacements() == [(4m, 1), (8m, 0), (8m, 0)]
   expect run.station.chip.worst_wear() == 0
 }
@@ -628,13 +638,13 @@ test "however memories wear out and are replaced, no dial is lost" (
   // A memory lasts for two saves or more, so a new one every few seconds lets the lines catch up.
   spares = List.filled_by(60, index => "replace memory {start_text(8, index * 5000)} for 1s")
   statements = "memory 22 bytes {writes} writes\n{spares.join("\n")}"
-  run = outcome("13m30s", "{statements}\n{script(mishaps, calls)}")
+  run = run_three_lines("13m30s", "{statements}\n{script(mishaps, calls)}")
   run.expect_no_dial_lost(mishaps, expected_visits(mishaps, calls, run.log), 373)
 }
 
 test "in a long outage, visits and replacements are logged in order, with a tie's visit last" {
   visits = "visit up @ 06:05\nvisit up @ 06:04\nvisit up @ 06:03"
-  run = outcome("10m", "{visits}\noutage @ 06:01:30 for 1h\nreplace memory @ 06:02 for 2m")
+  run = run_three_lines("10m", "{visits}\noutage @ 06:01:30 for 1h\nreplace memory @ 06:02 for 2m")
   expect run.log.entries.last_items(4).map(((time, event)) => (time - six, event)) == [
     (3m, :line(0, :signed_off)),
     (4m, :memory_replaced(1, 100_000)),
@@ -646,7 +656,7 @@ test "in a long outage, visits and replacements are logged in order, with a tie'
 // Returns how far each dial of a line has been moved by pulses, by the end of this minute's beats.
 // It goes by the simulated hands, so it doesn't matter what the master took a pulse to be.
 fn steps_by(minute: Int, statements: Str, track: Track) -> List<Int> {
-  run = outcome("{minute}m59.999s", statements)
+  run = run_three_lines("{minute}m59.999s", statements)
   var shown = run.station.wires[Int(track)].clocks.map(clock => Int(clock.hands))
   for (_, event) in run.events(Int(track)) {
     if event is :dial_set(moved) and not undoes_step(moved) {
@@ -696,7 +706,7 @@ test "a step that's cut, and repeated in the next minute, counts against that mi
 test "a step that a lineman undoes is made again, and counts once against the pace" {
   // The first step of 06:01 is cut after 300 ms, which is long enough to move the dial.
   troubles = "outage @ 06:01:00.344 for 5s\nvisit down @ 06:01:02"
-  run = outcome("119s", "pace down 2\nhands down 5:00\n{troubles}")
+  run = run_three_lines("119s", "pace down 2\nhands down 5:00\n{troubles}")
   expect run.events(1)
     .any(((_, event)) => event == :dial_set(Adjustment { place: 0, from: 302, to: 301 }))
   expect run.station.wires[1].clocks[0].hands == 303
@@ -708,6 +718,6 @@ test "after any mishaps and visits, lines with a pace lose no dial" (
   mishaps: Mishaps,
   calls: Calls,
 ) {
-  run = outcome("30m", "{pace_text(paces)}\n{script(mishaps, calls)}")
+  run = run_three_lines("30m", "{pace_text(paces)}\n{script(mishaps, calls)}")
   run.expect_no_dial_lost(mishaps, expected_visits(mishaps, calls, run.log), 390)
 }

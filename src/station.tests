@@ -1,4 +1,4 @@
-import ./mishaps { six }
+import ./mishaps { from_six, six }
 
 const both_lines = [
   Pulse { line: 0, polarity: :negative, limit: 30 },
@@ -7,7 +7,7 @@ const both_lines = [
 
 fn station_with(troubles: Str) -> Station {
   lines = "line up 10mA a b\nline down 20mA c"
-  Station(scenario.parse("run 1970-01-01 06:00 for 1h\nsupply 70mA\n{lines}\n{troubles}"))
+  Station(scenario.parse(from_six("1h", "supply 70mA\n{lines}\n{troubles}")))
 }
 
 test "pulses take time, and each line's current can be read" {
