@@ -3,7 +3,7 @@ import server/scenarios { CommandResult, run_command, start_command }
 
 const storm: Str = embed "../examples/storm.txt"
 const storm_log: Str = embed "../examples/storm.expected"
-const hall = "run 2027-01-08 23:59 for 2m\nsupply 30mA\nline hall 10mA east west\n"
+pub const hall = "run 2027-01-08 23:59 for 2m\nsupply 30mA\nline hall 10mA east west\n"
 
 with scenarios
 
@@ -16,10 +16,6 @@ pub fn run_tool(input: Str = "", arguments: Str = "") -> CommandResult {
   var result = CommandResult {}
   with_tool(() => { result = run_command(arguments, input) })
   result
-}
-
-fn refusal(message: Str) -> CommandResult {
-  CommandResult { exit_code: 2, stderr: "pulse-master: {message}\n" }
 }
 
 test "the storm, from a file and from standard input" {
@@ -117,40 +113,6 @@ test "a hurry that ends after the year 9999 is given its real time" {
   expect run_tool(input).stdout.contains("302 min fast; hurrying until 00:05\n")
 }
 
-test "a scenario that can't be read or can't work is refused" {
-  crowd = List.filled_by(60, index => "line l{index} 10mA a b\n").join("")
-  expect run_tool(arguments: "x") == refusal("\"x\": no such file or folder")
-  expect run_tool("") == refusal("there's no `run DATE TIME for LENGTH`")
-  expect run_tool(hall + "outage") == refusal("line 4: expected `outage DATE TIME for LENGTH`")
-  expect run_tool(hall + "visit down 2027-01-09 00:00")
-    == refusal("line 4: no line named down comes before this")
-  expect run_tool(hall + "memory 17 bytes 9 writes")
-    == refusal("the memory needs 18 bytes to hold two records")
-  expect run_tool(hall + "line tower 16mA face") == refusal(
-    "tower needs a supply of 32 mA: a coil's current for each clock, and one more to detect a short"
-  )
-  expect run_tool(hall + crowd)
-    == refusal("stepping every line once would take 30.836s, and catching up needs 30s or less")
-  expect run_tool(arguments: "--help").stdout.contains("usage")
-}
-
-test "dials with a # in their names are refused, and aren't run as one dial" {
-  input = "run 2027-01-08 06:00 for 1h\nsupply 50mA\nline up 12mA clock#1 clock#2 clock#3 clock#4\n"
-  expect run_tool(input) == refusal("line 3: a comment's `#` needs a space before it")
-}
-
-test "words that aren't dials are refused, and aren't driven" {
-  run = "run 2027-01-08 06:00 for 5m\n"
-  joined = "supply 100mA\nline up 12mA a bshort up 2027-01-08 06:01 for 1h\n"
-  expect run_tool(run + joined)
-    == refusal("line 3: expected a dial's name that isn't a date, but found 2027-01-08")
-  expect run_tool(run + "supply 30mA\nline up 12mA north,middle,south\n") == refusal(
-    "line 3: expected a dial's name with no comma or double quote, but found north,middle,south"
-  )
-  expect run_tool(run + "supply 100mA\nline up 12mA north \"waiting room\"\n")
-    == refusal("line 3: expected a dial's name with no comma or double quote, but found \"waiting")
-}
-
 test "a dial's name may be a number or a keyword, or have a date in it" {
   input = """
     run 2027-01-08 06:00 for 2m
@@ -211,6 +173,10 @@ test "a comment may start a line or follow white space, and may have a # in it" 
     """
 
   expect run_tool(input) == CommandResult { stdout }
+}
+
+test "--help gives the usage" {
+  expect run_tool(arguments: "--help").stdout.contains("usage")
 }
 
 test "a reader that goes away ends the tool with 141" {
@@ -971,14 +937,6 @@ test "a new memory that wears out is listed with its own time" {
     """
 
   expect run_tool(input) == CommandResult { exit_code: 1, stdout }
-}
-
-test "a pace that's out of range, or given twice, is refused" {
-  station = "run 2027-01-08 06:00 for 10m\nsupply 100mA\nline tower 45mA face\n"
-  expect run_tool(station + "pace tower 61\n")
-    == refusal("line 4: expected 2 to 60 steps a minute, but found 61")
-  expect run_tool(station + "pace tower 12\npace tower 12\n")
-    == refusal("line 5: `pace tower` is given twice")
 }
 
 test "a tower catches up at its pace, while the platform hurries at full speed" {
