@@ -1,6 +1,6 @@
 // These tests run the real main on a simulated machine. The ones here are about the command itself,
 // and how it reads a scenario. main_tests/ has a file for each other subject.
-import server/scenarios { CommandResult, run_command, start_command }
+import server/scenarios { CommandResult, run_command, start_command, write_file }
 
 const storm: Str = embed "../examples/storm.txt"
 const storm_log: Str = embed "../examples/storm.expected"
@@ -126,4 +126,48 @@ test "a comment may start a line or follow white space, and may have a # in it" 
     """
 
   expect run_tool(input) == CommandResult { stdout }
+}
+
+test "a named file from Windows is read, and what's over before the run is left out" {
+  statements = """
+    \u{feff}run 2027-12-31 23:57 for 5m
+    supply 30mA
+    line hall 10mA east west #3 is away
+    replace memory 2027-12-31 23:50 for 11m
+    replace memory 2028-01-01 00:00 for 1m
+    short hall 2026-12-31 23:58 for 1h
+
+    """
+
+  stdout = """
+    The lines are pulsed in 1 group, and can hurry at 60 steps a minute.
+
+    2028-01-01 00:01:00.000  memory replaced (0 of 100,000 writes used)
+    2028-01-01 00:01:00.000  memory replaced (0 of 100,000 writes used)
+    2028-01-01 00:01:00.000  power on
+    2028-01-01 00:01:00.000  hall: repeating the - pulse for 11:57
+    2028-01-01 00:01:00.000  hall: - pulse, 20 mA
+    2028-01-01 00:01:01.000  hall: shows 11:57, 4 min slow; hurrying until 00:01
+    2028-01-01 00:01:01.036  hall: + pulse, 20 mA
+    2028-01-01 00:01:02.036  hall: - pulse, 20 mA
+    2028-01-01 00:01:03.036  hall: + pulse, 20 mA
+    2028-01-01 00:01:04.036  hall: - pulse, 20 mA
+    2028-01-01 00:01:04.536  hall: right at 12:01
+    2028-01-01 00:02:00.036  hall: + pulse, 20 mA
+
+    Dials at 2028-01-01 00:02:00.000:
+      hall  east  12:02  right
+      hall  west  12:02  right
+
+    Supply: 20 mA at most, of 30 mA.
+    Memory: 1 of 100,000 writes used on the most worn byte.
+
+    Nothing needs inspection.
+
+    """
+
+  with_tool(() => {
+    write_file("logs/new-year.txt", statements.replace("\n", "\r\n"))
+    expect run_command("--pulses logs/new-year.txt") == CommandResult { stdout }
+  })
 }

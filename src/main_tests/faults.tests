@@ -256,3 +256,78 @@ test "a fault that clears and returns in the dark counts once" {
 
   expect run_tool(input) == CommandResult { exit_code: 1, stdout }
 }
+
+test "a pulse is cut if the power fails just as it ends, so its short isn't reported" {
+  input = """
+    run 2027-01-08 06:00 for 5m
+    supply 100mA
+    line up 12mA a
+    short up 2027-01-08 06:00 for 10s
+    outage 2027-01-08 06:00:00.500 for 10s
+    """
+
+  stdout = """
+    The lines are pulsed in 1 group, and can hurry at 60 steps a minute.
+
+    2027-01-08 06:00:00.000  power on
+    2027-01-08 06:00:00.000  up: repeating the + pulse for 6:00
+    2027-01-08 06:00:00.500  up: + pulse cut off after 500 ms
+    2027-01-08 06:00:00.500  POWER FAILED
+    2027-01-08 06:00:10.500  power on
+    2027-01-08 06:00:11.000  up: repeating the + pulse for 6:00
+    2027-01-08 06:00:11.500  up: right at 6:00
+
+    Dials at 2027-01-08 06:05:00.000:
+      up  a  6:05  right
+
+    Supply: 24 mA at most, of 100 mA.
+    Memory: 1 of 100,000 writes used on the most worn byte.
+
+    Nothing needs inspection.
+
+    """
+
+  expect run_tool(input) == CommandResult { stdout }
+}
+
+test "a short or a break hides a missing clock, and a break hides a short" {
+  input = """
+    run 2027-01-08 06:00 for 10m
+    supply 50mA
+    line up 12mA north south
+    unplug up north 2027-01-08 06:00:30 for 5m
+    short up 2027-01-08 06:01:30 for 2m
+    open up 2027-01-08 06:02:30 for 1m
+    unplug up south 2027-01-08 06:03:30 for 2m
+    """
+
+  stdout = """
+    The lines are pulsed in 1 group, and can hurry at 60 steps a minute.
+
+    2027-01-08 06:00:00.000  power on
+    2027-01-08 06:00:00.000  up: repeating the + pulse for 6:00
+    2027-01-08 06:00:00.500  up: right at 6:00
+    2027-01-08 06:01:00.536  up: FAULT: 1 of 2 clocks missing (12 mA); driving the rest
+    2027-01-08 06:02:00.536  up: FAULT: short circuit (36 mA); trying again each minute
+    2027-01-08 06:03:00.500  up: FAULT: no clock answers (0 mA); trying again each minute
+    2027-01-08 06:06:00.500  up: current is normal again
+    2027-01-08 06:06:01.000  up: shows 6:02, 4 min slow; hurrying until 06:06
+    2027-01-08 06:06:04.536  up: right at 6:06
+
+    Dials at 2027-01-08 06:10:00.000:
+      up  north  6:08  2 min slow
+      up  south  6:10  right
+
+    Supply: 36 mA at most, of 50 mA.
+    Memory: 1 of 100,000 writes used on the most worn byte.
+
+    To inspect:
+      up: north, south
+        1 of 2 clocks missing at 2027-01-08 06:01:00.536
+        short circuit at 2027-01-08 06:02:00.536
+        no clock answers at 2027-01-08 06:03:00.500
+
+    """
+
+  expect run_tool(input) == CommandResult { exit_code: 1, stdout }
+}

@@ -1,4 +1,4 @@
-// Whole outputs for a memory that wears out, and for one that's replaced.
+// Whole outputs for a memory that wears out, is replaced or has a save cut.
 import server/scenarios { CommandResult }
 import ../main { run_tool }
 
@@ -194,4 +194,43 @@ test "a new memory that wears out is listed with its own time" {
     """
 
   expect run_tool(input) == CommandResult { exit_code: 1, stdout }
+}
+
+test "after a cut save, the master goes on from the position before it" {
+  input = """
+    run 2027-01-08 06:00 for 150s
+    supply 50mA
+    memory 18 bytes 100 writes
+    line up 12mA north south
+    outage 2027-01-08 06:02:00.006 for 10s
+    """
+
+  stdout = """
+    The lines are pulsed in 1 group, and can hurry at 60 steps a minute.
+
+    2027-01-08 06:00:00.000  power on
+    2027-01-08 06:00:00.000  up: repeating the + pulse for 6:00
+    2027-01-08 06:00:00.000  up: + pulse, 24 mA
+    2027-01-08 06:00:00.500  up: right at 6:00
+    2027-01-08 06:01:00.036  up: - pulse, 24 mA
+    2027-01-08 06:02:00.006  POWER FAILED
+    2027-01-08 06:02:10.006  power on
+    2027-01-08 06:02:11.000  up: repeating the - pulse for 6:01
+    2027-01-08 06:02:11.000  up: - pulse, 24 mA
+    2027-01-08 06:02:12.000  up: shows 6:01, 1 min slow; hurrying until 06:02
+    2027-01-08 06:02:12.032  up: + pulse, 24 mA
+    2027-01-08 06:02:12.532  up: right at 6:02
+
+    Dials at 2027-01-08 06:02:30.000:
+      up  north  6:02  right
+      up  south  6:02  right
+
+    Supply: 24 mA at most, of 50 mA.
+    Memory: 2 of 100 writes used on the most worn byte.
+
+    Nothing needs inspection.
+
+    """
+
+  expect run_tool(input, "--pulses") == CommandResult { stdout }
 }

@@ -265,3 +265,41 @@ test "a shorted line is tried each minute, and then catches up at its pace" {
 
   expect run_tool(input) == CommandResult { stdout }
 }
+
+test "from the same hands, a line at full speed hurries and one with a pace of 2 waits" {
+  input = """
+    run 2027-01-08 06:00 for 6h
+    supply 100mA
+    line up 12mA north south
+    line tower 45mA face
+    hands up 11:20
+    hands tower 11:20
+    pace tower 2
+    """
+
+  stdout = """
+    The lines are pulsed in 2 groups, and can hurry at 57 steps a minute.
+    tower is limited to 2 steps a minute.
+
+    2027-01-08 06:00:00.000  power on
+    2027-01-08 06:00:00.000  up: repeating the + pulse for 11:20
+    2027-01-08 06:00:00.000  tower: repeating the + pulse for 11:20
+    2027-01-08 06:00:01.052  up: shows 11:20, 320 min fast; hurrying until 06:07
+    2027-01-08 06:00:01.052  tower: shows 11:20, 320 min fast; waiting until 11:20
+    2027-01-08 06:07:08.937  up: right at 6:07
+    2027-01-08 11:20:00.000  tower: right at 11:20
+
+    Dials at 2027-01-08 12:00:00.000:
+      up     north  12:00  right
+      up     south  12:00  right
+      tower  face   12:00  right
+
+    Supply: 45 mA at most, of 100 mA.
+    Memory: 8 of 100,000 writes used on the most worn byte.
+
+    Nothing needs inspection.
+
+    """
+
+  expect run_tool(input) == CommandResult { stdout }
+}

@@ -49,3 +49,13 @@ test "a pace that's out of range, or given twice, is refused" {
   expect run_tool(station + "pace tower 12\npace tower 12\n")
     == refusal("line 5: `pace tower` is given twice")
 }
+
+test "a supply that's 1 mA short, or a memory that's a byte short, is refused with what it needs" {
+  run = "run 2027-01-08 06:00 for 5m\n"
+  expect run_tool(run + "supply 47mA\nline up 12mA north middle south\n") == refusal(
+    "up needs a supply of 48 mA: a coil's current for each clock, and one more to detect a short"
+  )
+
+  two_lines = "supply 50mA\nmemory 19 bytes 100 writes\nline up 12mA a\nline down 12mA b\n"
+  expect run_tool(run + two_lines) == refusal("the memory needs 20 bytes to hold two records")
+}
