@@ -1,5 +1,6 @@
 // A station of three lines, the mishaps that tests draw for it, and what those do to a pulse.
 import ./current { Fault }
+import ./dial { Pace }
 import ./logbook { Event, Logbook }
 
 // The supply drives `down` first, and then `up` and `hall` together.
@@ -53,6 +54,11 @@ pub table Track | coil: Int | dials: Str {
   up            | 10        | "abcd"
   down          | 20        | "ef"
   hall          | 15        | "g"
+}
+
+// Returns the statements that give the three lines these paces.
+pub fn pace_text(paces: [Pace; 3]) -> Text {
+  Track.all.map(track => "pace {track.name} {paces[Int(track)]}").join("\n")
 }
 
 pub type Place = Int where 0 <= it < 4
