@@ -1,8 +1,8 @@
 import ./logbook { Event, LineEvent, Logbook }
 import ./dial { Pace }
 import ./mishaps {
-  Call, Calls, Harm, Log, Mishap, Mishaps, Offset, ShortLife, Track, Visited, expected_visits,
-  last_sign_off, pace_text, script, six, span_text, spoiler, start_text, three_lines,
+  Calls, Log, Mishap, Mishaps, Offset, ShortLife, Track, Visited, expected_visits, last_sign_off,
+  pace_text, script, six, span_text, spoiler, start_text, three_lines,
 }
 import ./wire { Adjustment }
 
@@ -34,6 +34,25 @@ pub fn Outcome.events(self, line: Int) -> List<(Moment, LineEvent)> {
 
 pub fn Outcome.faults(self, line: Int) -> List<LineEvent> {
   @events(line).map(((_, event)) => event).filter(event => event is :faulty(_, _) | :healthy)
+}
+
+// Expects each dial to end up right, unless it was out during or after its line's last visit. If
+// so, a whole pulse since the last signing off has to have shown it, to keep the line on the list.
+pub fn Outcome.expect_no_dial_lost(self, mishaps: [Mishap], visits: [Visited], right: Int) {
+  for track in Track.all {
+    last_visit = visits.last_where(visit => visit.track == track)?.time else six
+    signed_off = last_sign_off(visits, track)
+    is_listed = @log.pulses(track).any(pulse => {
+      not pulse.is_cut
+        and pulse.end > signed_off
+        and spoiler(mishaps, track, pulse.start) is some(:missing(_))
+    })
+
+    for place, clock in @station.wires[Int(track)].clocks {
+      was_out = mishaps.any(mishap => mishap.unplugs(track, place) and mishap.end() > last_visit)
+      expect clock.hands == right or (was_out and is_listed)
+    }
+  }
 }
 
 test "with no troubles, each minute costs one pulse for each line and one save" {
@@ -101,98 +120,6 @@ test "a pace that's as high as the rate changes nothing" (mishaps: Mishaps, hand
     == run_three_lines("10m", statements).log
 }
 
-// Returns when a visit to `up` at this time sets the dial that's left behind in the first minutes.
-fn time_of_visit(given: Str, troubles: Str = "") -> Duration? {
-  run = run_three_lines("5m", "unplug up a @ 06:00:30 for 2m\nvisit up {given}\n{troubles}")
-  run.events(0).first_where(((_, event)) => event is :dial_set(_)).map(((time, _)) => time - six)
-}
-
-test "a visit waits for a pulse on its own line, and not for a save or another line's pulse" {
-  // The save ends at 44 ms, and the pulse on `down` at 544 ms.
-  for ms in 0..1100 {
-    expected = if 544 <= ms < 1044 { 1044 } else { ms }
-    expect time_of_visit(start_text(4, ms)) == 4m + 1ms * expected
-  }
-}
-
-test "a visit that waits for a pulse is made when that's cut, and needs no power" {
-  outage = "outage @ 06:04:00.700 for 1h"
-  expect time_of_visit("@ 06:04:00.600", outage) == 4m + 700ms
-  expect time_of_visit("@ 06:05", outage) == 5m
-}
-
-test "a visit at the very end of a run is made, even if it has to wait for a pulse" {
-  expect time_of_visit("@ 06:05") == 5m
-
-  run = run_three_lines("240.6s", "unplug up a @ 06:00:30 for 2m\nvisit up @ 06:04:00.600")
-  expect run.all_show(364)
-}
-
-fn is_of_visit(event: Event) -> Bool {
-  event is :line(_, :dial_set(_) | :still_faulty | :signed_off)
-}
-
-// Expects the visits to be the model's, each after all else at its moment, and to change no more
-// of the log or the memory.
-fn Outcome.expect_visits(self, visits: [Visited], unvisited: Outcome) {
-  verdicts = @log.entries.filter_map(((time, event)) => {
-    if event is not :line(index, verdict) or verdict is not (:still_faulty | :signed_off) {
-      return none
-    }
-
-    Visited { time, track: Track.all[index], is_signed_off: verdict is :signed_off }
-  })
-
-  expect verdicts == visits
-  expect @log.entries.map(((time, event)) => (time, is_of_visit(event))).is_sorted()
-  expect @log.entries.filter(((_, event)) => not is_of_visit(event)) == unvisited.log.entries
-  expect @station.chip.writes == unvisited.station.chip.writes
-}
-
-// Expects each dial to end up right, unless it was out during or after its line's last visit. If
-// so, a whole pulse since the last signing off has to have shown it, to keep the line on the list.
-fn Outcome.expect_no_dial_lost(self, mishaps: [Mishap], visits: [Visited], right: Int) {
-  for track in Track.all {
-    last_visit = visits.last_where(visit => visit.track == track)?.time else six
-    signed_off = last_sign_off(visits, track)
-    is_listed = @log.pulses(track).any(pulse => {
-      not pulse.is_cut
-        and pulse.end > signed_off
-        and spoiler(mishaps, track, pulse.start) is some(:missing(_))
-    })
-
-    for place, clock in @station.wires[Int(track)].clocks {
-      was_out = mishaps.any(mishap => mishap.unplugs(track, place) and mishap.end() > last_visit)
-      expect clock.hands == right or (was_out and is_listed)
-    }
-  }
-}
-
-fn expect_good_visits(mishaps: [Mishap], calls: [Call]) {
-  run = run_three_lines("10m", script(mishaps, calls))
-  unvisited = run_three_lines("10m", script(mishaps))
-  visits = expected_visits(mishaps, calls, unvisited.log)
-  run.expect_visits(visits, unvisited)
-  run.expect_no_dial_lost(mishaps, visits, 370)
-}
-
-test "visits come when they should, disturb nothing, and leave no wrong dial off the list" (
-  mishaps: Mishaps,
-  calls: Calls,
-) {
-  expect_good_visits(mishaps, calls)
-}
-
-test "visits may come in any millisecond of a beat, even as it's cut or a fault comes or goes" {
-  trouble = each(Harm.outage, :replacement, :short(:up), :open(:down), :unplug(:up, 1))
-  behind = Mishap { harm: :unplug(:up, 0), from: (0, 2000), length: (2, 0) }
-  for offset in 0..1100 {
-    mishap = Mishap { harm: trouble, from: (3, 700), length: (0, 99) }
-    calls = [Track.hall, :down, :up, :hall].map(track => Call { track, minute: 3, offset })
-    expect_good_visits([behind, mishap], calls)
-  }
-}
-
 // Returns the position that the master went on from, at each restart of each line.
 fn Outcome.restarts(self) -> List<(Moment, Event)> {
   @log.entries.filter(((_, event)) => event is :line(_, :repeating(_)))
@@ -250,17 +177,6 @@ test "however memories wear out and are replaced, no dial is lost" (
   statements = "memory 22 bytes {writes} writes\n{spares.join("\n")}"
   run = run_three_lines("13m30s", "{statements}\n{script(mishaps, calls)}")
   run.expect_no_dial_lost(mishaps, expected_visits(mishaps, calls, run.log), 373)
-}
-
-test "in a long outage, visits and replacements are logged in order, with a tie's visit last" {
-  visits = "visit up @ 06:05\nvisit up @ 06:04\nvisit up @ 06:03"
-  run = run_three_lines("10m", "{visits}\noutage @ 06:01:30 for 1h\nreplace memory @ 06:02 for 2m")
-  expect run.log.entries.last_items(4).map(((time, event)) => (time - six, event)) == [
-    (3m, :line(0, :signed_off)),
-    (4m, :memory_replaced(1, 100_000)),
-    (4m, :line(0, :signed_off)),
-    (5m, :line(0, :signed_off)),
-  ]
 }
 
 // Returns how far each dial of a line has been moved by pulses, by the end of this minute's beats.
