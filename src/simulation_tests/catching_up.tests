@@ -4,7 +4,6 @@ import ../dial { Pace }
 import ../logbook { LineEvent }
 import ../mishaps { Track, from_six, pace_text, six }
 import ../simulation { Outcome, outcome_of, run_three_lines }
-import ../station
 
 test "each line hurries or waits for itself, and is right in the minute that it promised" {
   run = run_three_lines("40m", "hands up 5:00\nhands down 6:10\nhands hall 6:14")

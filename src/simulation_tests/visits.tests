@@ -4,7 +4,6 @@ import ../mishaps {
   Call, Calls, Harm, Mishap, Mishaps, Track, Visited, expected_visits, script, six, start_text,
 }
 import ../simulation { Outcome, run_three_lines }
-import ../station
 
 // Returns when a visit to `up` at this time sets the dial that's left behind in the first minutes.
 fn time_of_visit(given: Str, troubles: Str = "") -> Duration? {
