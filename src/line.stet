@@ -8,10 +8,12 @@ import ./logbook { LineEvent, Logbook }
 // off the end of a hurry, which is then news again.
 type Status = unknown | hurrying(until: Moment) | waiting | right
 
+// What the installer sets for one line.
+pub data Setup { load: Load, pace: Pace }
+
 pub type Line {
   pub readonly index: Size,
-  pub readonly load: Load,
-  pub readonly pace: Pace,
+  pub readonly setup: Setup,
   // Whether the pulse for the saved position may not have reached the clocks. After an outage
   // there's no telling, and so the pulse is repeated: only clocks that missed it will step.
   pub readonly is_owed_pulse: Bool,
@@ -21,17 +23,17 @@ pub type Line {
 }
   claim @is_owed_pulse or @fault is not some(:short | :open)
 
-pub fn Line.new(index: Size, load: Load, pace: Pace) -> Line {
+pub fn Line.new(index: Size, setup: Setup) -> Line {
   claim result.is_owed_pulse and result.fault is none
 
-  Line { index, load, pace, is_owed_pulse: true }
+  Line { index, setup, is_owed_pulse: true }
 }
 
 // Decides whether the line steps in this beat, and returns the position to save for it.
 pub fn Line.begin_beat(edit self, hands: Position, beat: Beat, minute: Moment) -> Position {
   // A line never moves on while it's owed a pulse. Otherwise it steps exactly if hurrying is best
   // and its pace allows.
-  claim if not old @is_owed_pulse and dial.should_step(hands, @pace, beat, minute) {
+  claim if not old @is_owed_pulse and dial.should_step(hands, @setup.pace, beat, minute) {
     result == dial.next(hands) and @is_owed_pulse
   } else {
     result == hands and @is_owed_pulse == old @is_owed_pulse
@@ -53,7 +55,7 @@ pub fn Line.begin_beat(edit self, hands: Position, beat: Beat, minute: Moment) -
     return hands
   }
 
-  match dial.plan(lag, @pace, beat) {
+  match dial.plan(lag, @setup.pace, beat) {
     :wait(last) => {
       @set_status(:waiting, :waiting(hands, lag, minute + 1m * (last / beat.per_minute)))
       hands
@@ -63,7 +65,7 @@ pub fn Line.begin_beat(edit self, hands: Position, beat: Beat, minute: Moment) -
       until = minute + 1m * (last / beat.per_minute)
       if not is_ordinary_step { @set_status(:hurrying(until), :hurrying(hands, lag, until)) }
 
-      @is_held_back = not beat.allows_step(@pace)
+      @is_held_back = not beat.allows_step(@setup.pace)
       if @is_held_back { return hands }
 
       @is_owed_pulse = true
@@ -83,26 +85,26 @@ pub fn Line.is_due(self, beat: Beat) -> Bool {
 // Takes the current of a pulse that ran to its end, and the time when it began.
 pub fn Line.finish_pulse(edit self, reading: Milliamps, hands: Position, sent: Moment) {
   // A pulse that met a short or a break is still owed.
-  claim @is_owed_pulse == (@load.diagnose(reading) is some(:short | :open))
+  claim @is_owed_pulse == (@setup.load.diagnose(reading) is some(:short | :open))
 
   // A fault is logged under this line when it appears or changes, and a healthy pulse logs none.
-  claim @fault == @load.diagnose(reading) and @index == old @index and @load == old @load
+  claim @fault == @setup.load.diagnose(reading) and @index == old @index and @setup == old @setup
   claim if @fault is some(found) and @fault != old @fault {
     Logbook.note(event: :line(@index, :faulty(found, reading))) called
   }
 
   claim before Logbook.note(_, event) {
     if event is :line(index, :faulty(found, _)) {
-      index == old @index and (old @load).diagnose(reading) == found
+      index == old @index and (old @setup).load.diagnose(reading) == found
     }
   }
 
   // Every whole pulse is tallied under this line, as just what it showed, and when it ended.
-  claim Logbook.tally(line: @index, shown: @load.diagnose(reading)) called
+  claim Logbook.tally(line: @index, shown: @setup.load.diagnose(reading)) called
   claim Logbook.tally.calls.size == 1
   claim before Logbook.tally(time, _, _) { last Timer.now() returned now and now == time }
 
-  fault = @load.diagnose(reading)
+  fault = @setup.load.diagnose(reading)
   Logbook.tally(Timer.now(), @index, fault)
   if fault != @fault {
     @note(if fault is some(found) { :faulty(found, reading) } else { :healthy })

@@ -14,7 +14,7 @@ const second_beat = Beat { number: 1, per_minute: 30 }
 
 // Returns a line of three clocks that has had the repeat of its pulse, at six o'clock.
 fn restarted(hands: Position, pace: Pace = dial.full_pace) -> Line {
-  var line = Line(0, Load { clocks: 3, coil: 10 }, pace)
+  var line = Line(0, Setup { load: Load { clocks: 3, coil: 10 }, pace })
   expect line.begin_beat(hands, first_beat, six) == hands and line.is_due(first_beat)
   line.finish_pulse(30, hands, six)
   line

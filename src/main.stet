@@ -85,9 +85,9 @@ fn run(options: Options) -> Bool {
   groups = settings.timetable.groups.size.with_noun("group", "groups")
   rate = settings.timetable.beats_per_minute
   Console.print("The lines are pulsed in {groups}, and can hurry at {rate} steps a minute.")
-  for index, pace in settings.paces {
-    if pace < rate {
-      Console.print("{given.wires[index].name} is limited to {pace} steps a minute.")
+  for wire in given.wires {
+    if wire.pace < rate {
+      Console.print("{wire.name} is limited to {wire.pace} steps a minute.")
     }
   }
 

@@ -2,43 +2,43 @@
 // sends the pulses. So wherever the power fails, each clock is at its saved position or one step
 // short of it, and a repeat of that position's pulse brings them all there.
 import ./current { Load, Milliamps }
-import ./dial { Beat, Pace, Position }
+import ./dial { Beat, Position }
 import ./hardware { Eeprom, PowerOff, Pulse, Timer, Wires }
-import ./line { Line }
+import ./line { Line, Setup }
 import ./logbook { Logbook }
 import ./memory { Memory, WornOut }
 import ./timetable { Member, Timetable }
 
 // What the installer sets. It outlasts an outage, and only changes when the memory is replaced.
 pub type Settings {
-  pub readonly loads: List<Load>,
-  pub readonly paces: List<Pace>,
+  pub readonly lines: List<Setup>,
   installed_hands: List<Position>,  // where they stood when the memory was fitted
   pub readonly memory_size: Size,
   pub readonly timetable: Timetable,
 }
-  claim @installed_hands.size == @loads.size and @paces.size == @loads.size
-  claim timetable.has_each_line_once(@timetable.groups, @loads.map(load => load.limit()))
+  claim @installed_hands.size == @lines.size
+  claim timetable.has_each_line_once(@timetable.groups, @lines.map(line => line.load.limit()))
 
 pub data MemoryTooSmall { needed: Size }
 
-pub data InstalledLine { load: Load, pace: Pace, hands: Position }
-
-pub fn Settings.new(lines: [InstalledLine], supply: Milliamps, memory_size: Size) -> Settings {
-  claim if succeeds { result.timetable.supply == supply }
-  claim if succeeds { result.loads == lines.map(line => line.load) }
-  claim if succeeds { result.paces == lines.map(line => line.pace) }
+pub fn Settings.new(
+  take lines: List<Setup>,
+  take installed_hands: List<Position>,
+  supply: Milliamps,
+  memory_size: Size,
+) -> Settings {
+  proved require installed_hands.size == lines.size
+  claim if succeeds { result.timetable.supply == supply and result.lines == lines }
 
   needed = memory.smallest_size(lines.size)
   if memory_size < needed { fail MemoryTooSmall { needed } }
 
-  loads = lines.map(line => line.load)
+  limits = lines.map(line => line.load.limit())
   Settings {
-    loads,
-    paces: lines.map(line => line.pace),
-    installed_hands: lines.map(line => line.hands),
+    timetable: Timetable(limits, supply, memory.save_time(lines.size)),
+    lines,
+    installed_hands,
     memory_size,
-    timetable: Timetable(loads.map(load => load.limit()), supply, memory.save_time(lines.size)),
   }
 }
 
@@ -59,6 +59,7 @@ pub fn Settings.carry_over(edit self) {
 
 // All of this is lost when the power fails.
 type Master {
+  setups: [Setup],  // borrowed from the settings
   lines: List<Line>,
   memory: Memory,
   // These two are only kept so that a beat needn't allocate them.
@@ -66,10 +67,8 @@ type Master {
   pulses: List<Pulse>,
 }
   claim @targets.size == @lines.size and @memory.saved.hands.size == @lines.size
-  claim every index, line in @lines { line.index == index }
-
-spec fn Master.loads(self) -> [Load] { @lines.map(line => line.load) }
-spec fn Master.paces(self) -> [Pace] { @lines.map(line => line.pace) }
+  claim @lines.size == @setups.size
+  claim every index, line in @lines { line.index == index and line.setup == @setups[index] }
 
 // Runs from when the power comes on until it fails.
 pub fn run(settings: Settings) -> never fails PowerOff {
@@ -81,7 +80,7 @@ pub fn run(settings: Settings) -> never fails PowerOff {
   // Each line's driver is limited for that line's own clocks.
   claim before Wires.send(pulses, _) {
     every pulse in pulses {
-      pulse.line < settings.loads.size and pulse.limit == settings.loads[pulse.line].limit()
+      pulse.line < settings.lines.size and pulse.limit == settings.lines[pulse.line].load.limit()
     }
   }
 
@@ -105,9 +104,8 @@ pub fn run(settings: Settings) -> never fails PowerOff {
   }
 
   var master = Master {
-    lines: List.filled_by(settings.loads.size, index => {
-      Line(index, settings.loads[index], settings.paces[index])
-    }),
+    setups: settings.lines,
+    lines: List.filled_by(settings.lines.size, index => Line(index, settings.lines[index])),
     memory: Memory.load(settings.memory_size, settings.installed_hands, Timer.now()),
     targets: settings.installed_hands,
     pulses: [],
@@ -141,18 +139,17 @@ spec fn got_through(line: Int, load: Load) -> Bool {
 spec fn was_checked(index: Int, line: Line) -> Bool {
   Logbook.tally(line: index, shown: line.fault) called
     and any Wires.reading(asked) returned drawn {
-      asked == index and line.fault == line.load.diagnose(drawn)
+      asked == index and line.fault == line.setup.load.diagnose(drawn)
     }
 }
 
 // Saves the beat's steps, and then pulses the lines a group at a time.
 fn Master.run_beat(edit self, settings: Settings, beat: Beat, minute: Moment) {
-  proved require @loads() == settings.loads and @paces() == settings.paces
-  claim @loads() == settings.loads and @paces() == settings.paces
+  proved require @setups == settings.lines
 
   // No line moves on in a beat that the pace set for it doesn't allow.
-  claim every index, pace in settings.paces {
-    beat.allows_step(pace) or @memory.saved.hands[index] == (old @memory).saved.hands[index]
+  claim every index, setup in settings.lines {
+    beat.allows_step(setup.pace) or @memory.saved.hands[index] == (old @memory).saved.hands[index]
   }
 
   // The steps are the ones that the lines' plans call for.
@@ -174,7 +171,7 @@ fn Master.run_beat(edit self, settings: Settings, beat: Beat, minute: Moment) {
   spec planned = @lines
   spec saved = @memory
   for done, group in settings.timetable.groups {
-    invariant @loads() == settings.loads and @paces() == settings.paces and @memory == saved
+    invariant @memory == saved
     invariant every index, line in planned {
       if timetable.places(settings.timetable.groups[..done], index) == 0 {
         @lines[index] == line
@@ -189,7 +186,6 @@ fn Master.run_beat(edit self, settings: Settings, beat: Beat, minute: Moment) {
 
 // One record covers all the lines that step in this beat.
 fn Master.save_steps(edit self, beat: Beat, minute: Moment) {
-  claim @loads() == (old self).loads() and @paces() == (old self).paces()
   claim if fails { @memory.saved == old @memory.saved }
 
   // A saved position only moves by one step, once its last pulse has got through.
@@ -226,7 +222,7 @@ fn Master.save_steps(edit self, beat: Beat, minute: Moment) {
 spec fn chose_well(before: Master, after: Master, beat: Beat, minute: Moment) -> Bool {
   after.lines.size == before.lines.size and every index, line in before.lines {
     from = before.memory.saved.hands[index]
-    steps = not line.is_owed_pulse and dial.should_step(from, line.pace, beat, minute)
+    steps = not line.is_owed_pulse and dial.should_step(from, line.setup.pace, beat, minute)
     after.memory.saved.hands[index] == if steps { dial.next(from) } else { from }
   }
 }
@@ -241,7 +237,6 @@ spec fn moved_safely(before: Line, from: Position, after: Line, to: Position) ->
 
 fn Master.pulse_group(edit self, group: [Member], beat: Beat) {
   proved require every member in group { member.line < @lines.size }
-  claim @loads() == (old self).loads() and @paces() == (old self).paces()
   claim @memory == old @memory
 
   // Every line in the group that's due is sent a pulse, and the other lines are left as they are.
@@ -259,7 +254,9 @@ fn Master.pulse_group(edit self, group: [Member], beat: Beat) {
   // outage doesn't count, and nor does a reading that's left from an earlier pulse.
   claim before Wires.reading(line) { was_pulsed(line) }
   claim every index, line in old @lines {
-    if line.is_owed_pulse and not @lines[index].is_owed_pulse { got_through(index, line.load) }
+    if line.is_owed_pulse and not @lines[index].is_owed_pulse {
+      got_through(index, line.setup.load)
+    }
   }
 
   // Each line that's pulsed is judged by its own current.
@@ -272,7 +269,7 @@ fn Master.pulse_group(edit self, group: [Member], beat: Beat) {
     was_pulsed(line)
       and last Wires.reading(asked) returned drawn
       and asked == line
-      and shown == (old @lines)[line].load.diagnose(drawn)
+      and shown == (old @lines)[line].setup.load.diagnose(drawn)
   }
 
   // The pulses go out together, for the full length, to lines that are due, with their own limits.

@@ -17,11 +17,10 @@ pub data Scenario {
   supply: Rating,
   memory: MemoryRating,
   wires: List<Wire>,
-  paces: List<Pace>,  // one for each wire
   outages: Spans,
   visits: List<Visit>,
   replacements: List<Moment>,  // when a blank memory goes in, which is in an outage or at its end
-} where paces.size == wires.size
+}
 
 pub data Invalid { line_number: Int?, message: Text }
 
@@ -76,7 +75,6 @@ pub fn parse(text: Str) -> Scenario fails Invalid {
     supply,
     memory: draft.memory else MemoryRating {},
     wires: draft.lines.map((name, line) => line.install(name, run)),
-    paces: draft.lines.map((_, line) => line.pace else dial.full_pace),
     outages: troubles_of(run, draft.outages),
     visits: draft.visits(run),
     replacements: moments_of(run, draft.replacements),
@@ -183,6 +181,7 @@ fn DraftLine.install(self, name: Str, run: Span) -> Wire {
   Wire {
     name,
     coil: @coil,
+    pace: @pace else dial.full_pace,
     clocks,
     position: hands,
     shorts: troubles_of(run, @shorts),

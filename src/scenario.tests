@@ -31,7 +31,7 @@ test "every kind of statement" {
   [up, down] = scenario.wires else panic("expected two lines")
   expect up.clocks.map(clock => "{clock.name} {clock.hands}") == ["north 360", "south 360"]
   expect down.coil == 20 and down.clocks[0].hands == 350
-  expect scenario.paces == [dial.full_pace, 12]
+  expect up.pace == dial.full_pace and down.pace == 12
   expect up.shorts.current_or_next(scenario.run.start)?.end == at("2027-01-09T01:01:30Z")
   expect down.breaks.current_or_next(scenario.run.start)?.end == at("2027-01-09T02:05:00Z")
   expect scenario.visits == [Visit { time: at("2027-01-09T04:00:00Z"), line: 1 }]

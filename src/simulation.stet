@@ -1,21 +1,22 @@
 // Puts the master in the simulated station, and starts it again after each outage.
 import ./hardware { Eeprom, PowerOff, Timer, Wires }
-import ./master { InstalledLine, Settings }
+import ./line { Setup }
+import ./master { Settings }
 import ./scenario { Scenario }
 import ./station { Station }
 
 // Fails if the master couldn't keep time with this supply and memory.
 pub fn install(scenario: Scenario) -> Settings {
   claim if succeeds { result.timetable.supply == scenario.supply }
-  claim if succeeds { result.loads == scenario.wires.map(wire => wire.load()) }
-  claim if succeeds { result.paces == scenario.paces }
+  claim if succeeds {
+    result.lines.size == scenario.wires.size and every index, wire in scenario.wires {
+      result.lines[index].load == wire.load() and result.lines[index].pace == wire.pace
+    }
+  }
 
-  lines = List.filled_by(scenario.wires.size, index => {
-    wire = scenario.wires[index]
-    InstalledLine { load: wire.load(), pace: scenario.paces[index], hands: wire.position }
-  })
-
-  Settings(lines, scenario.supply, scenario.memory.size)
+  lines = scenario.wires.map(wire => Setup { load: wire.load(), pace: wire.pace })
+  hands = scenario.wires.map(wire => wire.position)
+  Settings(lines, hands, scenario.supply, scenario.memory.size)
 }
 
 // Returns the station as it is at the end of the run.

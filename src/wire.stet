@@ -1,6 +1,6 @@
 // A simulated line: a pair of wires, the clocks on it, and what goes wrong with them.
 import ./current { Load, Milliamps, Rating }
-import ./dial { Polarity, Position }
+import ./dial { Pace, Polarity, Position }
 import ./spans { Spans }
 
 pub type Movement {
@@ -60,6 +60,7 @@ spec fn Movement.is_in_step(self, position: Position, polarity: Polarity) -> Boo
 pub data Wire {
   name: Text,
   coil: Rating,
+  pace: Pace,  // the master has to keep to it, since nothing here does
   clocks: List<Movement>,
   position: Position,  // that of the last pulse that got through, or else the starting hands
   shorts: Spans,

@@ -10,7 +10,15 @@ fn three_clocks(unplugged: Spans = Spans([])) -> Wire {
     Movement("b", 1, 719, unplugged),
     Movement("c", 2, 719, Spans([])),
   ]
-  Wire { name: "up", coil: 10, clocks, position: 719, shorts: Spans([]), breaks: Spans([]) }
+  Wire {
+    name: "up",
+    coil: 10,
+    pace: dial.full_pace,
+    clocks,
+    position: 719,
+    shorts: Spans([]),
+    breaks: Spans([]),
+  }
 }
 
 fn Wire.hands(self) -> List<Position> { @clocks.map(clock => clock.hands) }
