@@ -1,4 +1,5 @@
-// What the master and the simulated station write in the stationmaster's log.
+// What the master and the simulated station tell the stationmaster: events for the log, and what
+// goes on the inspection list or comes off it.
 import ./current { Fault, Milliamps }
 import ./dial { Lag, Polarity, Position }
 import ./wire { Adjustment }
@@ -24,6 +25,8 @@ pub type LineEvent =
   | signed_off
 
 pub port Logbook {
+  // Takes an event for the log. The list learns from these when the memory wears out or is
+  // replaced.
   note(time: Moment, event: Event)
 
   // Takes what one whole pulse showed, for the inspection list. The notes can't serve for that: an

@@ -5,6 +5,7 @@ import cli
 import io
 import system
 import ./hardware { Eeprom, Wires }
+import ./inspection { InspectionList }
 import ./line
 import ./logbook { Logbook }
 import ./master { MemoryTooSmall, Settings }
@@ -77,7 +78,7 @@ fn install(given: Scenario) -> Settings fails Refusal {
 // Returns whether anything needs inspection.
 fn run(options: Options) -> Bool {
   claim if succeeds {
-    last Report.needs_inspection(_) returned is_needed and is_needed == result
+    last InspectionList.needs_inspection(_) returned is_needed and is_needed == result
   }
 
   given = read_scenario(options.file)
@@ -93,17 +94,22 @@ fn run(options: Options) -> Bool {
 
   Console.print("")
 
-  var report = Report(given.wires, shows_pulses: options.pulses)
-  station = with Logbook = edit report { simulation.run(given, settings) }
-  Console.print("\n{report.summary(station)}")
-  report.needs_inspection()
+  var list = InspectionList(given.wires.size)
+  station = with Logbook = edit list {
+    with Logbook = Report(given.wires, shows_pulses: options.pulses) {
+      simulation.run(given, settings)
+    }
+  }
+
+  Console.print("\n{report.summary(station, list)}")
+  list.needs_inspection()
 }
 
 fn main() -> u8 {
-  // A run that finishes, with its output written, exits with 1 if its report needs inspection, and
+  // A run that finishes, with its output written, exits with 1 if anything needs inspection, and
   // otherwise with 0.
   claim Stdout.flush returned :failed(_)
-    or every Report.needs_inspection(_) returned is_needed {
+    or every InspectionList.needs_inspection(_) returned is_needed {
       result == if is_needed { 1 } else { 0 }
     }
 

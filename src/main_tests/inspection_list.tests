@@ -16,7 +16,7 @@ fn expected_entries(
   mishaps: [Mishap],
   track: Track,
   pulses: [Moment],
-  found_faulty: Moment?,
+  first_faulty_visit: Moment?,
 ) -> Text {
   series = pulses.chunks_by(pulse => spoiler(mishaps, track, pulse)).map(chunk => chunk[0])
   var entries = ""
@@ -33,7 +33,7 @@ fn expected_entries(
   }
 
   if entries.is_empty() {
-    visit = found_faulty else return ""
+    visit = first_faulty_visit else return ""
     entries.add("    found faulty by a visit at {moment_text(visit)}\n")
   }
 
