@@ -10,10 +10,11 @@ import ./line
 import ./logbook { Logbook }
 import ./master { MemoryTooSmall, Settings }
 import ./memory
-import ./report { Report }
+import ./printed_log { PrintedLog }
 import ./scenario { Invalid, Scenario }
 import ./simulation
 import ./station
+import ./summary
 import ./timetable { Unworkable }
 
 // Every pulse goes through the function whose claims limit its current and fix its polarity.
@@ -83,25 +84,15 @@ fn run(options: Options) -> Bool {
 
   given = read_scenario(options.file)
   settings = install(given)
-  groups = settings.timetable.groups.size.with_noun("group", "groups")
-  rate = settings.timetable.beats_per_minute
-  Console.print("The lines are pulsed in {groups}, and can hurry at {rate} steps a minute.")
-  for wire in given.wires {
-    if wire.pace < rate {
-      Console.print("{wire.name} is limited to {wire.pace} steps a minute.")
-    }
-  }
+  printed_log.print_opening(settings.timetable, given.wires)
 
-  Console.print("")
-
+  log = PrintedLog { wires: given.wires, shows_pulses: options.pulses }
   var list = InspectionList(given.wires.size)
   station = with Logbook = edit list {
-    with Logbook = Report(given.wires, shows_pulses: options.pulses) {
-      simulation.run(given, settings)
-    }
+    with Logbook = log { simulation.run(given, settings) }
   }
 
-  Console.print("\n{report.summary(station, list)}")
+  Console.print("\n{summary.text(station, list)}")
   list.needs_inspection()
 }
 
