@@ -7,6 +7,7 @@ import system
 import ./hardware { Eeprom, Wires }
 import ./inspection { InspectionList }
 import ./line
+import ./lineman
 import ./logbook { Logbook }
 import ./master { MemoryTooSmall, Settings }
 import ./memory
@@ -26,10 +27,10 @@ claim never uses line.Line.begin_beat except [master.Master.save_steps]
 
 // A line only gets on the inspection list by way of a whole pulse's current, or of a visit.
 claim never uses Logbook.tally except [line.Line.finish_pulse]
-claim never uses Logbook.mark_faulty except [station.Station.make_visit]
+claim never uses Logbook.mark_faulty except [lineman.make_visit]
 
 // It only comes off by way of a visit, whose claims say that the dials have been set.
-claim never uses Logbook.sign_off except [station.Station.make_visit]
+claim never uses Logbook.sign_off except [lineman.make_visit]
 
 // Every save goes through the function whose claim says how a position may move.
 claim never uses memory.Memory.save except [master.Master.save_steps]

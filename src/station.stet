@@ -3,8 +3,9 @@
 import ./chip { Chip }
 import ./current { Milliamps }
 import ./hardware { Eeprom, PowerOff, Pulse, Timer, Wires }
+import ./lineman { Lineman }
 import ./logbook { Logbook }
-import ./scenario { Scenario, Visit }
+import ./scenario { Scenario }
 import ./spans { Span, Spans }
 import ./wire { Wire }
 
@@ -17,8 +18,8 @@ pub type Station {
   time: Moment,
   outages: Spans,
   next_outage: Span?,          // the one that has cut the power, if it's off
-  visits: Heap<Visit>,         // those that are still to come
-  replacements: List<Moment>,  // likewise, with the next one last
+  replacements: List<Moment>,  // those that are still to come, with the next one last
+  lineman: Lineman,
   readings: List<Milliamps>,
   is_over: Bool = false,
 }
@@ -32,66 +33,17 @@ pub fn Station.new(scenario: Scenario) -> Station {
     time: scenario.run.start,
     outages: scenario.outages,
     next_outage: none,
-    visits: Heap.of(scenario.visits, comes_first),
     replacements: scenario.replacements.sorted().reversed(),
+    lineman: Lineman(scenario.visits),
     readings: List.filled(scenario.wires.size, Milliamps(0)),
   }
 }
 
-fn comes_first(one: Visit, other: Visit) -> Bool { (one.time, one.line) < (other.time, other.line) }
-
-// This is the only way that time passes. A visit comes after all else at its moment, so it isn't
-// made until that moment is left behind. One whose line has a pulse on waits until `time`.
-fn Station.advance_to(edit self, time: Moment, pulses: [Pulse] = []) {
-  // Testing for a visit here keeps the loop out of the way of each byte that's written.
-  if @visits.peek() is some(next) and next.time < time { @make_visits_before(time, pulses) }
+// This is the only way that time passes.
+fn Station.advance_to(edit self, time: Moment) {
+  // Testing for a visit here keeps the lineman's loop out of the way of each byte that's written.
+  if @lineman.is_due(time) { @lineman.work_until(edit @wires, time) }
   @time = time
-}
-
-fn Station.make_visits_before(edit self, time: Moment, pulses: [Pulse]) {
-  while @visits.peek() is some(visit) and visit.time < time {
-    if pulses.any(pulse => pulse.line == visit.line) {
-      @visits.replace_first(Visit { ..visit, time }, comes_first)
-    } else {
-      @visits.pop(comes_first)
-      @make_visit(visit)
-    }
-  }
-}
-
-fn Station.make_visit(edit self, visit: Visit) {
-  // The line's plugged-in dials are set even if it's faulty, and no other line is touched.
-  claim @wires.size == old @wires.size and every index, before in old @wires {
-    if index == visit.line {
-      before.is_set_in(@wires[index], visit.time)
-    } else {
-      identical(@wires[index], before)
-    }
-  }
-
-  // A line is signed off just if it has no fault then, and only with every dial at its position.
-  claim Logbook.sign_off(visit.line) called == not (old @wires)[visit.line].is_faulty(visit.time)
-  claim before Logbook.sign_off(line) { line == visit.line }
-  claim if Logbook.sign_off called {
-    @wires[visit.line].clocks.all(clock => clock.hands == (old @wires)[visit.line].position)
-  }
-
-  // It's marked faulty just if it has a fault then, with the time of the visit.
-  claim Logbook.mark_faulty called == (old @wires)[visit.line].is_faulty(visit.time)
-  claim before Logbook.mark_faulty(time, line) { time == visit.time and line == visit.line }
-
-  edit wire = @wires[visit.line]
-  for moved in wire.set_dials(visit.time) {
-    Logbook.note(visit.time, :line(visit.line, :dial_set(moved)))
-  }
-
-  if wire.is_faulty(visit.time) {
-    Logbook.note(visit.time, :line(visit.line, :still_faulty))
-    Logbook.mark_faulty(visit.time, visit.line)
-  } else {
-    Logbook.note(visit.time, :line(visit.line, :signed_off))
-    Logbook.sign_off(visit.line)
-  }
 }
 
 // Returns when the outage ends, or the time now if there's none.
@@ -142,19 +94,21 @@ fn Station.cut_power(edit self, time: Moment) -> never {
   fail PowerOff {}
 }
 
+// The master never returns by itself, so it's stopped as an outage would stop it.
+fn Station.end_run(edit self) -> never {
+  @is_over = true
+  @lineman.finish(edit @wires)
+  fail PowerOff {}
+}
+
 pub Station is Timer {
   fn now(self) -> Moment { @time }
 
   // The run ends only while the master is asleep, so that a beat that has begun is finished.
   fn sleep_until(edit self, time: Moment) fails PowerOff {
     if @cut_by(time) is some(cut) { @cut_power(cut) }
-    if time > @end {
-      @is_over = true
-      @advance_to(max(@time, time) + 1us)  // A visit may be waiting for the last beat to end.
-      fail PowerOff {}
-    }
-
     @advance_to(max(@time, time))
+    if time > @end { @end_run() }
   }
 }
 
@@ -193,7 +147,8 @@ pub Station is Wires {
     @peak_current = max(@peak_current, total)
 
     length_sent = end - @time
-    @advance_to(end, pulses)
+    @lineman.work_around(edit @wires, pulses, end)
+    @advance_to(end)
     if is_cut {
       for pulse in pulses {
         Logbook.note(end, :line(pulse.line, :interrupted(pulse.polarity, length_sent)))
