@@ -77,7 +77,7 @@ pub fn Wire.drive(
   limit: Milliamps,
   start: Moment,
   end: Moment,
-  is_cut: Bool = false,
+  is_cut: Bool,
 ) -> Milliamps {
   // Whatever is wrong with it, a line stays within the limit that's set for its load.
   claim if limit >= (old self).load().limit() { result <= limit }
