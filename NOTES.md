@@ -35,7 +35,7 @@ None.
 - A pulse is cut if an outage begins at the very moment that it ends, since the master can't read it.
 - A fault during any part of a pulse counts for the whole pulse. If several meet one pulse, a break hides a short, and either hides a missing clock.
 - A fault is logged when it appears or changes. Each number of missing clocks is a fault of its own, and a fault's time is when its pulse ended.
-- A line whose clocks are all unplugged reads as open, so it's held and loses nothing.
+- A line whose clocks are all unplugged reads as open, so it's stopped and loses nothing.
 - A clock that was unplugged while others went on stays slow until a visit sets it.
 - A dial that's wrong at the end only because of an outage shows in the table of dials, but doesn't need inspection.
 - A beat that starts by the end of the run is finished. An outage or a fault that begins after the end is ignored. Each run begins with a blank memory.

@@ -35,7 +35,7 @@ NOTES.md has the exact rules for paces, visits and replacements.
 ## How it works
 - **Beats.** The lines are packed into groups that the supply can drive at once, though not always the fewest. A beat has time for one save and a 500 ms pulse for each group, and a hurrying line steps once in each. One with a pace steps in only that many of a minute's beats, spread evenly from the first. There are at most 60 beats in a minute, and a station that can't fit 2 is refused.
 - **Cuts.** A position is saved before its pulse is sent, and its polarity follows from whether the minute is even. After an outage the master repeats that pulse, which moves only the clocks that missed it.
-- **Current.** A line's driver is limited to one coil more than the line should draw, and that much of the supply is set aside for it. A short or an open line is held and tried each minute, and then catches up. A line that has lost only some clocks goes on. The current shows how many are missing but not which, so the whole line is listed for inspection.
+- **Current.** A line's driver is limited to one coil more than the line should draw, and that much of the supply is set aside for it. A short or an open line is stopped, is tried each minute, and then catches up. A line that has lost only some clocks goes on. The current shows how many are missing but not which, so the whole line is listed for inspection.
 - **Inspection.** A fault counts once for each unbroken series of its line's whole pulses that show it. A whole pulse that's healthy, or shows a different fault, ends the series, and an outage or a cut pulse doesn't. So a fault that clears and returns in the dark counts once. The log still repeats a fault after each outage. A visit that finds a fault lists its line too, and has a row of its own if no pulse has shown one. Signing off takes a line's findings off the list, and replacing the memory takes that off, so the list and the exit code cover only what's outstanding.
 - **Memory.** Records of ten bits a line go around a ring of slots. Each byte is read back, and a worn slot is passed over. If a restart finds a slot half written, the clock picks where the ring goes on, so that cut saves don't all wear the same slot. While a new memory has no record, the master uses the positions that were carried over to its settings.
 

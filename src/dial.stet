@@ -129,9 +129,9 @@ pub fn plan(lag: Lag, pace: Pace, now: Beat) -> Plan {
 
   // If time stood still, this step would be the last. Each new minute on the way adds one.
   last_step = now.steps_before(pace) + lag - 1
-  rate = min(pace, now.per_minute)
-  final_step = last_step + max(last_step - 1, 0) / (rate - 1)
-  hurried = final_step * now.per_minute / rate
+  steps_per_minute = min(pace, now.per_minute)
+  final_step = last_step + max(last_step - 1, 0) / (steps_per_minute - 1)
+  hurried = final_step * now.per_minute / steps_per_minute
   proof is_first_right(lag, pace, now, final_step)
   waited = (minutes_per_turn - lag) * now.per_minute
   if hurried < waited { :hurry(hurried) } else { :wait(waited) }

@@ -36,9 +36,11 @@ proof fn comes_before(pace: Pace, per_minute: BeatsPerMinute, step: Int, beat: I
   claim (beat_of(pace, per_minute, step) < beat) == (step < steps_allowed(pace, per_minute, beat))
   claim beat_of(pace, per_minute, step) / per_minute == step / min(pace, per_minute)
 
-  rate = min(pace, per_minute)
-  minutes = step / rate
-  prove minutes * per_minute * rate <= step * per_minute < (minutes + 1) * per_minute * rate
+  steps_per_minute = min(pace, per_minute)
+  minutes = step / steps_per_minute
+  prove minutes * per_minute * steps_per_minute
+    <= step * per_minute
+    < (minutes + 1) * per_minute * steps_per_minute
 }
 
 proof fn minutes_are_alike(pace: Pace, per_minute: BeatsPerMinute, minutes: Int, number: Int) {
@@ -67,16 +69,16 @@ proof fn counts_one_beat(pace: Pace, now: Beat) {
 // A minute's first step gains nothing on the time. So the hands are first right at the first step
 // whose number, less the minutes that have begun since, is enough.
 proof fn is_first_right(lag: Int, pace: Pace, now: Beat, step: Int) {
-  spec rate = min(pace, now.per_minute)
+  spec steps_per_minute = min(pace, now.per_minute)
   spec enough = steps_allowed(pace, now.per_minute, now.number) + lag - 1
   spec last = beat_of(pace, now.per_minute, step)
 
-  require lag > 0 and step == enough + max(enough - 1, 0) / (rate - 1)
+  require lag > 0 and step == enough + max(enough - 1, 0) / (steps_per_minute - 1)
 
   claim last >= now.number and hurrying_is_right(lag, pace, now, last)
   claim every beat in now.number..last { not hurrying_is_right(lag, pace, now, beat) }
 
-  gains_enough(rate, enough, step)
+  gains_enough(steps_per_minute, enough, step)
   comes_before(pace, now.per_minute, step, now.number)
   comes_before(pace, now.per_minute, step, last + 1)
   prove every beat in now.number..last { not hurrying_is_right(lag, pace, now, beat) } by {
@@ -85,7 +87,7 @@ proof fn is_first_right(lag: Int, pace: Pace, now: Beat, step: Int) {
   }
 }
 
-proof fn gains_enough(rate: Pace, enough: Int, step: Int) {
-  require enough >= 0 and step == enough + max(enough - 1, 0) / (rate - 1)
-  claim step - step / rate == enough
+proof fn gains_enough(steps_per_minute: Pace, enough: Int, step: Int) {
+  require enough >= 0 and step == enough + max(enough - 1, 0) / (steps_per_minute - 1)
+  claim step - step / steps_per_minute == enough
 }

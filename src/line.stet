@@ -19,7 +19,7 @@ pub type Line {
   pub readonly is_owed_pulse: Bool,
   pub readonly fault: Fault? = none,  // what its last whole pulse showed
   status: Status = :unknown,
-  is_held_back: Bool = false,  // whether it has a step to take, in a beat that its pace allows
+  awaits_own_beat: Bool = false,  // whether it has a step to take once its pace allows
 }
   claim @is_owed_pulse or @fault is not some(:short | :open)
 
@@ -43,7 +43,7 @@ pub fn Line.begin_beat(edit self, hands: Position, beat: Beat, minute: Moment) -
   claim @fault == old @fault
   claim before Logbook.note(_, event) { event is not :line(_, :faulty(_, _) | :healthy) }
 
-  @is_held_back = false
+  @awaits_own_beat = false
   if @is_owed_pulse {
     if @fault is none { @note(:repeating(hands)) }
     return hands
@@ -65,8 +65,8 @@ pub fn Line.begin_beat(edit self, hands: Position, beat: Beat, minute: Moment) -
       until = minute + 1m * (last / beat.per_minute)
       if not is_ordinary_step { @set_status(:hurrying(until), :hurrying(hands, lag, until)) }
 
-      @is_held_back = not beat.allows_step(@setup.pace)
-      if @is_held_back { return hands }
+      @awaits_own_beat = not beat.allows_step(@setup.pace)
+      if @awaits_own_beat { return hands }
 
       @is_owed_pulse = true
       dial.next(hands)
@@ -74,7 +74,7 @@ pub fn Line.begin_beat(edit self, hands: Position, beat: Beat, minute: Moment) -
   }
 }
 
-// A line with a short or a break is only tried once a minute.
+// A line that's stopped is only tried once a minute.
 pub fn Line.is_due(self, beat: Beat) -> Bool {
   claim if result { @is_owed_pulse }
   claim if @is_owed_pulse and (beat.number == 0 or @fault is not some(:short | :open)) { result }
@@ -119,11 +119,14 @@ pub fn Line.finish_pulse(edit self, reading: Milliamps, hands: Position, sent: M
   }
 }
 
-// Whether the line has nothing to do until the next minute.
+// Whether the line has nothing to do until the next minute. If a slow save loses a minute's first
+// beat, a line that was right keeps that status, and takes the step in a later beat of its own. So
+// the status alone would let the master sleep through that beat.
 pub fn Line.is_idle(self) -> Bool {
-  @is_stopped() or (@status is :right | :waiting and not @is_held_back)
+  @is_stopped() or (@status is :right | :waiting and not @awaits_own_beat)
 }
 
+// Whether a short or a break kept its last whole pulse from every clock.
 fn Line.is_stopped(self) -> Bool { @fault is some(fault) and fault.stops_line() }
 
 fn Line.set_status(edit self, status: Status, news: LineEvent) {

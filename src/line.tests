@@ -71,7 +71,7 @@ test "a line that's a little fast waits" {
   expect news().last() == :waiting(370, 710, six + 10m)
 }
 
-test "a short or a break holds the line, which is tried again each minute" {
+test "a short or a break stops the line, which is tried again each minute" {
   var line = restarted(360)
   expect line.begin_beat(360, first_beat, six + 1m) == 361
   line.finish_pulse(each(0, 40), 361, six + 1m)
@@ -82,7 +82,7 @@ test "a short or a break holds the line, which is tried again each minute" {
   expect line.begin_beat(361, second_beat, six + 2m) == 362
 }
 
-test "a missing clock is reported once, and doesn't hold the others" {
+test "a missing clock is reported once, and doesn't stop the others" {
   var line = restarted(360)
   for minutes in 1..=3 {
     expect line.begin_beat(359 + minutes, first_beat, six + 1m * minutes) == 360 + minutes

@@ -95,7 +95,7 @@ pub fn run(settings: Settings) -> never fails PowerOff {
         })
   }
 
-  // Each beat is run after a sleep until its own start, at the timetable's rate.
+  // Each beat is run after a sleep until its own start, with the timetable's beats to the minute.
   claim before Master.run_beat(_, _, beat, minute) {
     beat.per_minute == settings.timetable.beats_per_minute
       and last Timer.sleep_until(start) returned _

@@ -37,6 +37,9 @@ fn Movement.energize(edit self, polarity: Polarity, length: Duration) {
 
   if polarity == @last_polarity or length < @pull_in_time { return }
   @last_polarity = polarity
+
+  // The clock counts for itself, and not by `dial.next`. It's the check on the master, and a slip
+  // in the master's arithmetic mustn't move both alike.
   @hands = (@hands + 1) % 720
 }
 

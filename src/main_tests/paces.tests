@@ -4,7 +4,7 @@ import ../main { run_tool }
 
 with scenarios
 
-test "the paces that are below the rate are named, in the order that their lines were declared" {
+test "the paces that are below full speed are named, in the order that their lines were declared" {
   input = """
     run 2027-01-08 06:00 for 10m
     supply 100mA

@@ -50,17 +50,17 @@ data CatchUp { hurries: Bool, right_in_minute: Int, pulsed_in_beats: List<Int> }
 // then steps once a minute, up to the last minute of the run.
 fn best_catch_up(
   hands: Int,
-  rate: Int,
+  per_minute: Int,
   repeat_beat: Int,
   last_minute: Int,
   pace: Int = 60,
 ) -> CatchUp {
-  own_beats = Set.of(List.filled_by(pace, step => step * rate / pace))
+  own_beats = Set.of(List.filled_by(pace, step => step * per_minute / pace))
   var beat = repeat_beat, hurried = hands, pulses: List<Int> = [repeat_beat]
   loop {
     beat += 1
-    right = (360 + beat / rate) % 720
-    steps = own_beats.has(beat % rate)
+    right = (360 + beat / per_minute) % 720
+    steps = own_beats.has(beat % per_minute)
     if steps {
       hurried = (hurried + 1) % 720
       pulses.push(beat)
@@ -69,24 +69,24 @@ fn best_catch_up(
     if hands != right and not (steps and hurried == right) { continue }
 
     if hands == right { pulses.truncate(1) }
-    for minute in beat / rate + 1..=last_minute { pulses.push(minute * rate) }
+    for minute in beat / per_minute + 1..=last_minute { pulses.push(minute * per_minute) }
     return CatchUp {
       hurries: hands != right,
-      right_in_minute: beat / rate,
+      right_in_minute: beat / per_minute,
       pulsed_in_beats: pulses,
     }
   }
 }
 
 // Reads what each line did from the log, and expects it to be right in the minute that it promised.
-fn Outcome.catch_ups(self, rate: Int) -> List<CatchUp> {
+fn Outcome.catch_ups(self, per_minute: Int) -> List<CatchUp> {
   var news = @station.wires.map(_ => List<LineEvent>())
   var beats = @station.wires.map(_ => List<Int>())
   for (time, event) in @log.entries {
     :line(index, detail) = event else continue
     if detail is :pulsed(_, _) {
       minute = (time - six) / 1m
-      beats[index].push(minute * rate + (time - six - 1m * minute) / (1m / rate))
+      beats[index].push(minute * per_minute + (time - six - 1m * minute) / (1m / per_minute))
     } else {
       news[index].push(detail)
     }
@@ -106,30 +106,30 @@ fn Outcome.catch_ups(self, rate: Int) -> List<CatchUp> {
   })
 }
 
-test "at a slow rate, each line catches up the sooner way, in the very beats that it should" {
+test "with few beats to a minute, each line catches up the sooner way, in the very beats that it should" {
   set_time_limit(120s)
 
-  // The supply drives one line at a time, and one more line would lower the rate.
-  (rate, count) = each((2, 59), (3, 39), (7, 16))
-  repeat_beat = each(max(rate - 3, 0)..rate)
+  // The supply drives one line at a time, and one more line would leave fewer beats.
+  (per_minute, count) = each((2, 59), (3, 39), (7, 16))
+  repeat_beat = each(max(per_minute - 3, 0)..per_minute)
 
   // Between them, the runs try every lag from 2 to 719. A lag of 1 is an ordinary step.
   batch = each(0..718.ceil_div(count))
   hands = List.filled_by(count, index => {
     lag = 2 + (batch * count + index) % 718
-    (360 + (repeat_beat + 1) / rate - lag).floor_mod(720)
+    (360 + (repeat_beat + 1) / per_minute - lag).floor_mod(720)
   })
 
-  var statements = "supply 20mA\noutage @ 05:00 for {1h + 1m / rate * repeat_beat}"
+  var statements = "supply 20mA\noutage @ 05:00 for {1h + 1m / per_minute * repeat_beat}"
   for index, shown in hands {
     statements.add("\nline l{index} 10mA a\nhands l{index} {dial.text(shown)}")
   }
 
-  minutes = 720 / rate + 10
+  minutes = 720 / per_minute + 10
   run = outcome_of(from_six("{minutes}m", statements))
   expect run.all_show((360 + minutes) % 720)
-  for index, actual in run.catch_ups(rate) {
-    expect actual == best_catch_up(hands[index], rate, repeat_beat, minutes)
+  for index, actual in run.catch_ups(per_minute) {
+    expect actual == best_catch_up(hands[index], per_minute, repeat_beat, minutes)
   }
 }
 

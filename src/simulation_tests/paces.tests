@@ -5,7 +5,10 @@ import ../mishaps { Calls, Mishaps, Track, expected_visits, pace_text, script, s
 import ../simulation { run_three_lines }
 import ../wire { Adjustment }
 
-test "a pace that's as high as the rate changes nothing" (mishaps: Mishaps, hands: dial.Position) {
+test "a pace that's as high as the beats in a minute changes nothing" (
+  mishaps: Mishaps,
+  hands: dial.Position,
+) {
   statements = "hands up {dial.text(hands)}\n{script(mishaps)}"
   expect run_three_lines("10m", "{pace_text([57, 58, 60])}\n{statements}").log
     == run_three_lines("10m", statements).log
