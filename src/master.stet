@@ -68,7 +68,7 @@ type Master {
 }
   claim @targets.size == @lines.size and @memory.saved.hands.size == @lines.size
   claim @lines.size == @setups.size
-  claim every index, line in @lines { line.index == index and line.setup == @setups[index] }
+    and every index, line in @lines { line.index == index and line.setup == @setups[index] }
 
 // Runs from when the power comes on until it fails.
 pub fn run(settings: Settings) -> never fails PowerOff {
