@@ -39,9 +39,9 @@ pub fn Station.new(scenario: Scenario) -> Station {
   }
 }
 
-// This is the only way that time passes.
-fn Station.advance_to(edit self, time: Moment) {
-  // Testing for a visit here keeps the lineman's loop out of the way of each byte that's written.
+// This is the only way that time passes. It's called for each byte that's written, so it's inline,
+// and only enters the lineman's loop if a visit is due.
+inline fn Station.advance_to(edit self, time: Moment) {
   if @lineman.is_due(time) { @lineman.work_until(edit @wires, time) }
   @time = time
 }
