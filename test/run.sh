@@ -1,9 +1,21 @@
 #!/bin/sh
-# Runs the built program, $PROGRAM, on the example in the README.
+# Runs the built program, $PROGRAM, on the examples in the README.
 set -eu
-examples=$(dirname "$0")/../examples
+top=$(dirname "$0")/..
 
-code=0
-"$PROGRAM" "$examples/storm.txt" > out || code=$?
-[ "$code" = 1 ] || { echo "expected exit code 1, but got $code"; exit 1; }
-diff "$examples/storm.expected" out
+# Runs a scenario that has something to inspect, and compares its output with a file.
+expect_output() {
+  code=0
+  "$PROGRAM" "$1" > out || code=$?
+  [ "$code" = 1 ] || { echo "expected exit code 1, but got $code"; exit 1; }
+  diff "$2" out
+}
+
+# Prints the lines of the README that are between these two.
+between() { sed -n "/^$1\$/,/^$2\$/p" "$top/README.md" | sed '1d;$d'; }
+
+between "tmp.main <<'END'" END > scenario
+between '```text' '```' > shown
+expect_output scenario shown
+
+expect_output "$top/examples/storm.txt" "$top/examples/storm.expected"
