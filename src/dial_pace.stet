@@ -61,9 +61,6 @@ proof fn finds_own_beat(pace: Pace, now: Beat) {
 proof fn counts_one_beat(pace: Pace, now: Beat) {
   claim steps_allowed(pace, now.per_minute, now.number + 1)
     == steps_allowed(pace, now.per_minute, now.number) + if now.allows_step(pace) { 1 } else { 0 }
-
-  first = steps_allowed(pace, now.per_minute, now.number)
-  comes_before(pace, now.per_minute, first + 1, now.number + 1)
 }
 
 // A minute's first step gains nothing on the time. So the hands are first right at the first step
